@@ -1,0 +1,16 @@
+# Notes
+
+## Open questions about the spec
+- **What happens to the year in which a transfer falls?** Figures are yearly, so it isn't prorated. A change passes on every calendar year that began before its date, whole. So a partial sale on 1 July shares all of that year, even what the seller earns afterward, and one on 1 January shares none of it.
+- **Can a predecessor go on trading?** Here it ends on the transfer date, unless it keeps a share in a partial sale. A business that reopens needs a new id.
+- **Where do payroll and losses come from?** The spec doesn't say, so analysts report each entity's own years to this service.
+- **Does "as of a date" mean what was known then?** Here it means the transfers in effect on that date, by today's records. A correction therefore changes the answer for past dates too, and the version that it replaces isn't kept.
+- **Who may use it?** The spec names only analysts, so everyone who has a token may read and change everything.
+
+## Rules that must always hold
+1. After an acquisition or a merger, the successor inherits exactly the sum of its predecessors' payroll and losses, for each year.
+2. A business that starts anew after a closure inherits nothing from the one that closed.
+3. Nobody's year is counted twice. It goes to one successor, or a partial sale divides it in shares that add up to the whole, to the cent.
+4. After a correction, every entity has the experience that it would have if the change had been recorded correctly in the first place.
+5. A restart changes nobody's experience.
+6. A shutdown never leaves a correction half done, and never loses one that was acknowledged.
