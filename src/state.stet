@@ -1,0 +1,31 @@
+// The stored data, and the rules that every change to it has to follow.
+import server/saved_state { Tx }
+import server/store
+
+const id_characters = ascii_set("abcdefghijklmnopqrstuvwxyz0123456789-_")
+
+// Analysts choose the ids. They're lower case, so that one entity can't be entered twice under two
+// spellings of its id.
+pub type EntityId = Text
+  where 1 <= it.size <= 64 and it.skip(0, id_characters) == it.size,
+    "must be 1 to 64 of a-z, 0-9, - and _"
+
+pub type Name = Text
+  where not it.is_blank() and it.char_count() <= 200, "must have 1 to 200 characters"
+
+pub data Entity { name: Name }
+
+pub type State { pub entities: store.Table<EntityId, Entity> = store.Table() }
+
+pub State is store.Tables
+
+pub const database = saved_state.Database<State>.new()
+
+pub State is saved_state.Stored {
+  fn rules(before: State, after: State, edit tx: Tx) {
+    State { entities } = after
+
+    none_removed = entities.all_changes(before.entities, (_, _, entity) => entity is not none)
+    tx.guard_rule("an entity is never removed", none_removed)
+  }
+}
