@@ -1,6 +1,7 @@
 // The stored data, and the rules that every change to it has to follow.
 import server/saved_state { Tx }
 import server/store
+import ./experience { Experience }
 
 const id_characters = ascii_set("abcdefghijklmnopqrstuvwxyz0123456789-_")
 
@@ -13,9 +14,12 @@ pub type EntityId = Text
 pub type Name = Text
   where not it.is_blank() and it.char_count() <= 200, "must have 1 to 200 characters"
 
-pub data Entity { name: Name }
+// `own` is what the entity reported for itself, without anything that it inherited.
+pub data Entity { name: Name, own: Experience = Map() }
 
-pub type State { pub entities: store.Table<EntityId, Entity> = store.Table() }
+const max_entities = 500_000
+
+pub type State { pub entities: store.Table<EntityId, Entity> = store.Table(max_rows: max_entities) }
 
 pub State is store.Tables
 
