@@ -4,7 +4,8 @@ import json { Json }
 import server/http { Request, Response, SignedIn }
 import server/verbs { Verbs }
 import ./experience { Amount, Figures, Year, YearView }
-import ./state { database, Entity, EntityId, Name }
+import ./ownership { EntityId }
+import ./state { database, Entity, Name }
 
 pub fn add_routes(edit router: http.Router<Text>) {
   router.read("GET /entities", list)

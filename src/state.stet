@@ -2,14 +2,7 @@
 import server/saved_state { Tx }
 import server/store
 import ./experience { Experience }
-
-const id_characters = ascii_set("abcdefghijklmnopqrstuvwxyz0123456789-_")
-
-// Analysts choose the ids. They're lower case, so that one entity can't be entered twice under two
-// spellings of its id.
-pub type EntityId = Text
-  where 1 <= it.size <= 64 and it.skip(0, id_characters) == it.size,
-    "must be 1 to 64 of a-z, 0-9, - and _"
+import ./ownership { EntityId }
 
 pub type Name = Text
   where not it.is_blank() and it.char_count() <= 200, "must have 1 to 200 characters"

@@ -1,0 +1,155 @@
+// The rules under which a business changes hands, and what each one does with its experience.
+import json { Json }
+import maps
+import ./experience { Experience, Measure, Year, cents, is_share }
+
+const id_characters = ascii_set("abcdefghijklmnopqrstuvwxyz0123456789-_")
+
+// Analysts choose the ids. They're lower case, so that one entity can't be entered twice under two
+// spellings of its id.
+pub type EntityId = Text
+  where 1 <= it.size <= 64 and it.skip(0, id_characters) == it.size,
+    "must be 1 to 64 of a-z, 0-9, - and _"
+
+// The rule for a change, with the entities that take part in it.
+pub type Terms =
+  | acquisition(Handover)
+  | merger(Merger)
+  | partial_sale(PartialSale)
+  | new_start(Handover)
+
+pub Terms is Json { tag = :member("rule") }
+
+pub data Handover { predecessor: EntityId, successor: EntityId }
+  where predecessor != successor, "the successor can't be the predecessor"
+
+pub data Merger { predecessors: Predecessors, successor: EntityId }
+  where not predecessors.has(successor), "the successor can't be one of the predecessors"
+
+pub type Predecessors = Set<EntityId> where it.size >= 2, "must name at least two entities"
+
+// A seller that stays in business is one of its own successors, with the share that it keeps.
+pub data PartialSale { predecessor: EntityId, shares: Shares }
+
+pub type Percent = Decimal(2)
+pub type Share = Percent where 0 < it < 100, "must be more than 0 and less than 100"
+
+pub type Shares = Map<EntityId, Share>
+  where maps.sum(it, share => share.units) == hundred_percent, "must add up to 100"
+
+const hundred_percent = 10_000  // in a Percent's units
+
+pub fn Terms.predecessors(self) -> Set<EntityId> {
+  match self {
+    :acquisition(handover) | :new_start(handover) => Set.of([handover.predecessor])
+    :merger(merger) => merger.predecessors
+    :partial_sale(sale) => Set.of([sale.predecessor])
+  }
+}
+
+pub fn Terms.successors(self) -> Set<EntityId> {
+  match self {
+    :acquisition(handover) | :new_start(handover) => Set.of([handover.successor])
+    :merger(merger) => Set.of([merger.successor])
+    :partial_sale(sale) => Set.of(sale.shares.keys())
+  }
+}
+
+// Some entities' experience. One that isn't listed has none.
+pub type Holdings = Map<EntityId, Experience>
+
+pub fn cents_of(holdings: Holdings, entity: EntityId, year: Year, measure: Measure) -> Int {
+  cents(holdings.get(entity) else return 0, year, measure)
+}
+
+pub fn total_cents(holdings: Holdings, year: Year, measure: Measure) -> i128 {
+  maps.sum(holdings, held => cents(held, year, measure))
+}
+
+// Returns what each successor inherits, given what each predecessor passes on.
+pub fn Terms.inheritances(self, passed: Holdings) -> Holdings {
+  claim every entity: EntityId { result.has(entity) == @successors().has(entity) }
+
+  // What each rule says.
+  claim every year: Year, measure: Measure {
+    spec whole = total_cents(passed, year, measure)
+    match self {
+      :acquisition(handover) => cents_of(result, handover.successor, year, measure) == whole
+      :merger(merger) => cents_of(result, merger.successor, year, measure) == whole
+      :new_start(handover) => cents_of(result, handover.successor, year, measure) == 0
+      :partial_sale(sale) => every successor, share in sale.shares {
+        is_share(cents_of(result, successor, year, measure), whole, share.units, hundred_percent)
+      }
+    }
+  }
+
+  // Nothing is counted twice, and only a new start loses anything.
+  claim every year: Year, measure: Measure {
+    total_cents(result, year, measure)
+      == if self is :new_start(_) { 0 } else { total_cents(passed, year, measure) }
+  }
+
+  match self {
+    :acquisition(handover) => only(handover.successor, combine(passed))
+    :merger(merger) => only(merger.successor, combine(passed))
+    :partial_sale(sale) => share_out(combine(passed), sale.shares)
+    :new_start(handover) => only(handover.successor, Experience())
+  }
+}
+
+fn only(entity: EntityId, take held: Experience) -> Holdings {
+  var holdings = Holdings()
+  holdings[entity] = held
+  holdings
+}
+
+fn combine(holdings: Holdings) -> Experience {
+  claim every year: Year, measure: Measure {
+    cents(result, year, measure) == total_cents(holdings, year, measure)
+  }
+
+  var total = Experience()
+  entries = holdings.entry_list()
+  for done, entry in entries {
+    invariant every year: Year, measure: Measure {
+      cents(total, year, measure) == entries[..done].sum(each => cents(each.value, year, measure))
+    }
+
+    experience.add(edit total, entry.value)
+  }
+
+  total
+}
+
+fn share_out(whole: Experience, shares: Shares) -> Holdings {
+  claim every entity: EntityId { result.has(entity) == shares.has(entity) }
+  claim every year: Year, measure: Measure {
+    total_cents(result, year, measure) == cents(whole, year, measure)
+  }
+
+  claim every year: Year, measure: Measure {
+    every successor, share in shares {
+      is_share(
+        cents_of(result, successor, year, measure),
+        cents(whole, year, measure),
+        share.units,
+        hundred_percent,
+      )
+    }
+  }
+
+  entries = shares.entry_list()
+  parts = experience.split(whole, entries.map(entry => entry.value.units))
+  var holdings = Holdings()
+  for done, entry in entries {
+    invariant every i in 0..entries.size { holdings.has(entries[i].key) == (i < done) }
+    invariant every i in 0..done { identical(holdings[entries[i].key], parts[i]) }
+    invariant every year: Year, measure: Measure {
+      total_cents(holdings, year, measure) == parts[..done].sum(part => cents(part, year, measure))
+    }
+
+    holdings[entry.key] = parts[done]
+  }
+
+  holdings
+}

@@ -1,0 +1,53 @@
+import ./experience { Amount, Figures }
+
+fn of(years: [(Year, Amount, Amount)]) -> Experience {
+  Map.of(years, ((year, payroll, losses)) => (year, Figures { payroll, losses }))
+}
+
+fn inherited(terms: Str, passed: [(EntityId, Experience)]) -> Holdings {
+  json.decode<Terms>(terms).inheritances(Map.of_pairs(passed))
+}
+
+test "an acquisition passes on every year" {
+  years = of([(2021, 10, 1), (2022, 20, 2)])
+  terms = `{"rule":"acquisition","predecessor":"a","successor":"b"}`
+  expect inherited(terms, [("a", years)]) == only("b", years)
+}
+
+test "a merger adds up its predecessors, year by year" {
+  terms = `{"rule":"merger","predecessors":["a","b"],"successor":"c"}`
+  passed = inherited(terms, [("a", of([(2021, 10, 1), (2022, 20, 2)])), ("b", of([(2022, 5, 7)]))])
+  expect passed == only("c", of([(2021, 10, 1), (2022, 25, 9)]))
+}
+
+test "a partial sale gives each successor its share" {
+  terms = `{"rule":"partial_sale","predecessor":"a","shares":{"a":62.5,"b":37.5}}`
+  passed = inherited(terms, [("a", of([(2022, 1000, 0.03)]))])
+  expect passed.size == 2
+  expect passed.get("a") == of([(2022, 625, 0.02)]) and passed.get("b") == of([(2022, 375, 0.01)])
+}
+
+test "a new start passes on nothing" {
+  terms = `{"rule":"new_start","predecessor":"a","successor":"b"}`
+  expect inherited(terms, [("a", of([(2022, 10, 1)]))]) == only("b", of([]))
+}
+
+test "terms that make no sense can't be read" {
+  terms = each(
+    `{"rule":"gift","predecessor":"a","successor":"b"}`,
+    `{"rule":"acquisition","predecessor":"a","successor":"a"}`,
+    `{"rule":"new_start","predecessor":"a","successor":"a"}`,
+    `{"rule":"merger","predecessors":["a"],"successor":"c"}`,
+    `{"rule":"merger","predecessors":["a","a"],"successor":"c"}`,
+    `{"rule":"merger","predecessors":["a","b"],"successor":"a"}`,
+    `{"rule":"partial_sale","predecessor":"a","shares":{}}`,
+    `{"rule":"partial_sale","predecessor":"a","shares":{"b":100}}`,
+    `{"rule":"partial_sale","predecessor":"a","shares":{"b":60,"c":39.99}}`,
+    `{"rule":"partial_sale","predecessor":"a","shares":{"b":60,"c":40.01}}`,
+    `{"rule":"partial_sale","predecessor":"a","shares":{"b":60,"c":40,"d":0}}`,
+    `{"rule":"partial_sale","predecessor":"a","shares":{"b":60,"c":60,"d":-20}}`,
+    `{"rule":"partial_sale","predecessor":"a","shares":{"b":60,"c":40,"c":40}}`,
+  )
+
+  expect json.decode_strict<Terms>(terms) fails json.Error { .. }
+}
