@@ -5,6 +5,8 @@ import server/http { Request, Response, SignedIn }
 import server/verbs { Verbs }
 import ./experience { Amount, Figures, Year, YearView }
 import ./ownership { EntityId }
+import ./paging { PageQuery }
+import ./refusals
 import ./state { database, Entity, Name }
 
 pub fn add_routes(edit router: http.Router<Text>) {
@@ -20,9 +22,6 @@ data EntityView is Json { id: Text, name: Text, own: List<YearView> }
 fn view(id: Str, entity: Entity) -> EntityView {
   EntityView { id, name: entity.name, own: experience.view(entity.own) }
 }
-
-type PageSize = Int where 1 <= it <= 200
-data PageQuery is http.Query { from: Text = "", limit: PageSize = 50 }
 
 data EntityPage { entities: List<EntityView>, next: Text? }
 EntityPage is Json { writes_null = true }
@@ -68,6 +67,7 @@ fn report_year(
     var entity = error.found(state.entities.get(id))
     entity.own[year] = Figures { payroll: body.payroll, losses: body.losses }
     state.entities.put(id, entity)
+    refusals.check(state, id)
     http.json_of(200, view(id, entity))
   })
 }

@@ -8,11 +8,14 @@ import server/auth
 import server/config
 import server/http
 import server/saved_state
+import ./change_routes
 import ./entity_routes
+import ./refusals
 import ./state { database }
 
 fn add_routes(edit router: http.Router<Text>) {
   entity_routes.add_routes(edit router)
+  change_routes.add_routes(edit router)
   router.health("/healthz", () => true)
 }
 
@@ -32,7 +35,7 @@ pub fn main() {
         port,
         http_config,
         request => auth.by_token(request.bearer(), analysts),
-        http.coded_errors,
+        refusals.respond,
         add_routes,
         store: database.upkeep(),
       )

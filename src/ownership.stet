@@ -1,6 +1,7 @@
 // The rules under which a business changes hands, and what each one does with its experience.
 import json { Json }
 import maps
+import time { Date }
 import ./experience { Experience, Measure, Year, cents, is_share }
 
 const id_characters = ascii_set("abcdefghijklmnopqrstuvwxyz0123456789-_")
@@ -10,6 +11,8 @@ const id_characters = ascii_set("abcdefghijklmnopqrstuvwxyz0123456789-_")
 pub type EntityId = Text
   where 1 <= it.size <= 64 and it.skip(0, id_characters) == it.size,
     "must be 1 to 64 of a-z, 0-9, - and _"
+
+pub data Change { date: Date, terms: Terms }
 
 // The rule for a change, with the entities that take part in it.
 pub type Terms =
@@ -53,6 +56,18 @@ pub fn Terms.successors(self) -> Set<EntityId> {
     :merger(merger) => Set.of([merger.successor])
     :partial_sale(sale) => Set.of(sale.shares.keys())
   }
+}
+
+pub fn Terms.parties(self) -> Set<EntityId> { @predecessors().union(@successors()) }
+
+// The predecessors that don't stay in business.
+pub fn Terms.ended(self) -> Set<EntityId> { @predecessors().difference(@successors()) }
+
+// A change takes effect as its day starts, so one on 1 January leaves that year alone.
+pub fn began_before(year: Year, date: Date) -> Bool {
+  claim result == (Date { year, month: 1, day: 1 } < date)
+
+  year < date.year or (year == date.year and (date.month, date.day) != (1, 1))
 }
 
 // Some entities' experience. One that isn't listed has none.

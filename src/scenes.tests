@@ -3,6 +3,7 @@ import json
 import server/scenarios { Reply, TestClient, as_user }
 import ./experience { YearView }
 import ./main
+import ./ownership { Percent }
 
 pub const token = "a-token-for-the-tests"
 
@@ -28,4 +29,46 @@ pub fn report(id: Str, year: Int, payroll: Str, losses: Str) -> Reply {
 pub fn years_at(reply: Reply, path: Str) -> Text {
   years = json.decode<List<YearView>>(reply.json_at(path))
   years.map(row => "{row.year} {row.payroll} {row.losses}").join(", ")
+}
+
+pub fn acquisition(date: Str, predecessor: Str, successor: Str) -> Text {
+  handover("acquisition", date, predecessor, successor)
+}
+
+pub fn new_start(date: Str, predecessor: Str, successor: Str) -> Text {
+  handover("new_start", date, predecessor, successor)
+}
+
+fn handover(rule: Str, date: Str, predecessor: Str, successor: Str) -> Text {
+  json.object()
+    .put("date", date)
+    .put("rule", rule)
+    .put("predecessor", predecessor)
+    .put("successor", successor)
+    .finish()
+}
+
+pub fn merger(date: Str, predecessors: List<Text>, successor: Str) -> Text {
+  json.object()
+    .put("date", date)
+    .put("rule", "merger")
+    .put("predecessors", predecessors)
+    .put("successor", successor)
+    .finish()
+}
+
+pub fn partial_sale(date: Str, predecessor: Str, shares: [(Text, Percent)]) -> Text {
+  json.object()
+    .put("date", date)
+    .put("rule", "partial_sale")
+    .put("predecessor", predecessor)
+    .put("shares", Map.of_pairs(shares))
+    .finish()
+}
+
+// Records a change that has to be accepted, and returns its id.
+pub fn add_change(change: Str) -> Text {
+  reply = analyst().post("/changes", change)
+  expect reply.status() == 201
+  reply.text_at("id")
 }

@@ -1,8 +1,9 @@
 // The stored data, and the rules that every change to it has to follow.
+import time { Date }
 import server/saved_state { Tx }
 import server/store
-import ./experience { Experience }
-import ./ownership { EntityId }
+import ./experience { Experience, Year }
+import ./ownership { Change, EntityId, began_before }
 
 pub type Name = Text
   where not it.is_blank() and it.char_count() <= 200, "must have 1 to 200 characters"
@@ -10,19 +11,66 @@ pub type Name = Text
 // `own` is what the entity reported for itself, without anything that it inherited.
 pub data Entity { name: Name, own: Experience = Map() }
 
+// These come from `tx.new_id()`, so they sort in the order that the changes were first recorded.
+pub type ChangeId = Text
+
+pub data ChangeIndexes {
+  // The order in which changes take effect.
+  order: store.Index<(Date, ChangeId)>,
+  // The same order, for each entity that takes part.
+  party: store.Index<(EntityId, Date, ChangeId)>,
+  ended: store.Index<EntityId>,
+}
+
+pub ChangeIndexes is store.Indexes<ChangeId, Change> {
+  fn add_keys(edit self, id: ChangeId, change: Change) {
+    @order.add((change.date, id))
+    for entity in change.terms.parties() { @party.add((entity, change.date, id)) }
+    for entity in change.terms.ended() { @ended.add(entity) }
+  }
+}
+
 const max_entities = 500_000
 
-pub type State { pub entities: store.Table<EntityId, Entity> = store.Table(max_rows: max_entities) }
+pub type State {
+  pub entities: store.Table<EntityId, Entity> = store.Table(max_rows: max_entities),
+  pub changes: store.Table<ChangeId, Change, store.InMemory, ChangeIndexes> = store.Table(),
+}
 
 pub State is store.Tables
 
 pub const database = saved_state.Database<State>.new()
 
+// A way in which the records about one entity contradict each other.
+pub type Conflict = unknown_entity | change_after_end(ends_on: Date) | year_after_end(ends_on: Date)
+
+// An entity's end has to come after its other changes and the start of its own years. Otherwise it
+// would be sold twice, or be left with experience that no successor gets.
+pub fn State.conflict(self, id: EntityId) -> Conflict? {
+  entity = @entities.get(id) else return :unknown_entity
+  latest = @changes.all_by(it => it.party).under(id).reversed().limit(1).keys()
+  for (ending, change) in @changes.all_with_key(it => it.ended, id).to_list() {
+    if not latest.has(ending) { return :change_after_end(change.date) }
+    if entity.own.any((year, _) => not began_before(year, change.date)) {
+      return :year_after_end(change.date)
+    }
+  }
+
+  none
+}
+
 pub State is saved_state.Stored {
   fn rules(before: State, after: State, edit tx: Tx) {
-    State { entities } = after
+    State { entities, changes } = after
 
-    none_removed = entities.all_changes(before.entities, (_, _, entity) => entity is not none)
-    tx.guard_rule("an entity is never removed", none_removed)
+    entities_fit = entities.all_changes(before.entities, (id, _, _) => after.conflict(id) is none)
+    tx.guard_rule("an entity is never removed, and has no year after its end", entities_fit)
+
+    changes_fit = changes.all_changes(before.changes, (_, _, saved) => {
+      change = saved else return true
+      change.terms.parties().all(id => after.conflict(id) is none)
+    })
+
+    tx.guard_rule("a change's entities are registered, and do nothing after they end", changes_fit)
   }
 }

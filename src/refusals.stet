@@ -1,0 +1,37 @@
+// Refuses a write that would make the records contradict each other, and says where.
+import error
+import json
+import server/http { Request, Response }
+import ./ownership { EntityId }
+import ./state { State }
+
+// Call this after an edit. It fails with 409, which discards the edit, if the entity's records
+// are now in conflict.
+pub fn check(state: State, entity: EntityId) {
+  conflict = state.conflict(entity) else return
+  fail match conflict {
+    :unknown_entity => error.with_sentence(
+      error.conflict(code: "unknown_entity"),
+      "this entity isn't registered",
+      [("entity", entity)],
+    )
+    :change_after_end(ends_on) => error.with_sentence(
+      error.conflict(code: "change_after_end"),
+      "this entity would take part in a change after the one that ends it",
+      [("entity", entity), ("ends_on", "{ends_on}")],
+    )
+    :year_after_end(ends_on) => error.with_sentence(
+      error.conflict(code: "year_after_end"),
+      "this entity would have figures for a year that begins after it ends",
+      [("entity", entity), ("ends_on", "{ends_on}")],
+    )
+  }
+}
+
+// Makes the response for any failure. It's the library's usual one, plus the values from `check`.
+pub fn respond(request: Request, failure: error.Error) -> Response {
+  (message, values) = failure.sentence() else return http.coded_errors(request, failure)
+  var body = json.object().put("error", failure.client_code()).put("message", message)
+  for (name, value) in values { body = body.put(name, value) }
+  http.json(failure.status, body.finish())
+}
