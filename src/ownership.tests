@@ -32,6 +32,20 @@ test "a new start passes on nothing" {
   expect inherited(terms, [("a", of([(2022, 10, 1)]))]) == only("b", of([]))
 }
 
+test "a transfer empties the predecessor, and adds to what the successor had" {
+  var carried: Holdings = Map.of_pairs([("a", of([(2022, 10, 1)])), ("b", of([(2022, 5, 0)]))])
+  terms = json.decode<Terms>(`{"rule":"acquisition","predecessor":"a","successor":"b"}`)
+  expect terms.transfer(edit carried) == only("b", of([(2022, 10, 1)]))
+  expect carried == only("b", of([(2022, 15, 1)]))
+}
+
+test "a seller is left with just the share that it keeps" {
+  var carried = only("a", of([(2022, 100, 10)]))
+  terms = json.decode<Terms>(`{"rule":"partial_sale","predecessor":"a","shares":{"a":70,"b":30}}`)
+  _ = terms.transfer(edit carried)
+  expect carried.get("a") == of([(2022, 70, 7)]) and carried.get("b") == of([(2022, 30, 3)])
+}
+
 test "terms that make no sense can't be read" {
   terms = each(
     `{"rule":"gift","predecessor":"a","successor":"b"}`,
