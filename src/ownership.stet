@@ -277,7 +277,8 @@ fn share_out(whole: Experience, shares: Shares) -> Holdings {
     }
   }
 
-  entries = shares.entry_list()
+  // An odd cent goes by id, so that it doesn't matter in which order the shares were written.
+  entries = shares.entry_list().sorted_by(entry => entry.key[..])
   parts = experience.split(whole, entries.map(entry => entry.value.units))
   var holdings = Holdings()
   for done, entry in entries {

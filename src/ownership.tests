@@ -27,6 +27,15 @@ test "a partial sale gives each successor its share" {
   expect passed.get("a") == of([(2022, 625, 0.02)]) and passed.get("b") == of([(2022, 375, 0.01)])
 }
 
+test "an odd cent goes to the first id, in whichever order equal shares are written" {
+  terms = each(
+    `{"rule":"partial_sale","predecessor":"a","shares":{"b":50,"c":50}}`,
+    `{"rule":"partial_sale","predecessor":"a","shares":{"c":50,"b":50}}`,
+  )
+
+  expect inherited(terms, [("a", of([(2022, 0.01, 0)]))]).get("b") == of([(2022, 0.01, 0)])
+}
+
 test "a new start passes on nothing" {
   terms = `{"rule":"new_start","predecessor":"a","successor":"b"}`
   expect inherited(terms, [("a", of([(2022, 10, 1)]))]) == only("b", of([]))
