@@ -5,6 +5,7 @@ import json { Json }
 import time { Date }
 import server/http { Request, Response, SignedIn }
 import server/verbs { Verbs }
+import ./ledger
 import ./ownership { Change, Terms }
 import ./paging { PageQuery }
 import ./refusals
@@ -45,6 +46,7 @@ fn record(caller: SignedIn<Text>, request: Request, body: ChangeBody) -> Respons
     id = tx.new_id()
     state.changes.insert(id, change)
     for entity in change.terms.parties() { refusals.check(state, entity) }
+    ledger.rebuild_from_change(edit state, id)
     http.json_of(201, view(id, change))
   })
 }

@@ -4,6 +4,7 @@ import json { Json }
 import server/http { Request, Response, SignedIn }
 import server/verbs { Verbs }
 import ./experience { Amount, Figures, Year, YearView }
+import ./ledger
 import ./ownership { EntityId }
 import ./paging { PageQuery }
 import ./refusals
@@ -68,6 +69,7 @@ fn report_year(
     entity.own[year] = Figures { payroll: body.payroll, losses: body.losses }
     state.entities.put(id, entity)
     refusals.check(state, id)
+    ledger.rebuild_from_year(edit state, id, year)
     http.json_of(200, view(id, entity))
   })
 }
@@ -77,6 +79,7 @@ fn remove_year(caller: SignedIn<Text>, request: Request, id: EntityId, year: Yea
     var entity = error.found(state.entities.get(id))
     _ = error.found(entity.own.swap_remove(year))
     state.entities.put(id, entity)
+    ledger.rebuild_from_year(edit state, id, year)
     http.empty(204)
   })
 }

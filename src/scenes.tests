@@ -72,3 +72,9 @@ pub fn add_change(change: Str) -> Text {
   expect reply.status() == 201
   reply.text_at("id")
 }
+
+pub fn experience_of(id: Str, as_of: Str) -> Reply {
+  analyst().get("/entities/{id}/experience?as_of={as_of}")
+}
+
+pub fn carried(id: Str, as_of: Str) -> Text { years_at(experience_of(id, as_of), "carried") }

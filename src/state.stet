@@ -30,11 +30,18 @@ pub ChangeIndexes is store.Indexes<ChangeId, Change> {
   }
 }
 
+// What one change did to one of its parties. `inherited` is none unless it's a successor, and
+// `carried` is all that it had just afterward.
+pub data Entry { inherited: Experience?, carried: Experience }
+
 const max_entities = 500_000
 
 pub type State {
   pub entities: store.Table<EntityId, Entity> = store.Table(max_rows: max_entities),
   pub changes: store.Table<ChangeId, Change, store.InMemory, ChangeIndexes> = store.Table(),
+  // ledger.stet works this out from the other two tables. It's saved all the same, since a server
+  // that starts on a full disk can't edit even an unsaved table, and should still answer queries.
+  pub ledger: store.Table<(EntityId, Date, ChangeId), Entry> = store.Table(),
 }
 
 pub State is store.Tables
@@ -61,7 +68,7 @@ pub fn State.conflict(self, id: EntityId) -> Conflict? {
 
 pub State is saved_state.Stored {
   fn rules(before: State, after: State, edit tx: Tx) {
-    State { entities, changes } = after
+    State { entities, changes, ledger: _ } = after
 
     entities_fit = entities.all_changes(before.entities, (id, _, _) => after.conflict(id) is none)
     tx.guard_rule("an entity is never removed, and has no year after its end", entities_fit)

@@ -1,0 +1,59 @@
+// The route that says what experience an entity carries, and whose it was.
+import error
+import json { Json }
+import time { Date }
+import server/http { Request, SignedIn }
+import server/verbs { Verbs }
+import ./experience { YearView }
+import ./ledger
+import ./ownership { EntityId, Terms }
+import ./state { database, State }
+
+pub fn add_routes(edit router: http.Router<Text>) {
+  router.read("GET /entities/:id/experience", show)
+}
+
+data AsOf is http.Query { as_of: Date? }
+
+data ExperienceView is Json {
+  entity: Text,
+  as_of: Date,
+  carried: List<YearView>,
+  inherited: List<Inheritance>,
+}
+
+data Inheritance is Json {
+  change: Text,
+  date: Date,
+  rule: Text,
+  predecessors: List<EntityId>,
+  years: List<YearView>,
+}
+
+fn show(_: SignedIn<Text>, request: Request, id: EntityId, query: AsOf) -> ExperienceView {
+  as_of = query.as_of else time.date(Clock.now())
+  database.read(request, state => {
+    if not state.entities.has(id) { fail error.not_found() }
+    carried = experience.view(ledger.carried_on(state, id, as_of))
+    ExperienceView { entity: id, as_of, carried, inherited: inheritances(state, id, as_of) }
+  })
+}
+
+fn inheritances(state: State, entity: EntityId, as_of: Date) -> List<Inheritance> {
+  state.ledger.all().under(entity).through((entity, as_of)).filter_map(row => {
+    (_, date, change) = row.key()
+    years = experience.view(try row.value().inherited)
+    terms = ledger.change_by_id(state, change).terms
+    predecessors = terms.predecessors().keys().sorted()
+    Inheritance { change, date, rule: rule_name(terms), predecessors, years }
+  })
+}
+
+fn rule_name(terms: Terms) -> Text {
+  match terms {
+    :acquisition(_) => "acquisition"
+    :merger(_) => "merger"
+    :partial_sale(_) => "partial_sale"
+    :new_start(_) => "new_start"
+  }
+}

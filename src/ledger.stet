@@ -1,0 +1,101 @@
+// Builds the ledger, which has an entry for each party to each change, by replaying the changes in
+// order. After an edit it replays just the changes whose input may be different.
+import sorted { SortedSet }
+import time { Date }
+import ./experience { Experience, Year }
+import ./ownership { Change, EntityId, Holdings, began_before }
+import ./state { ChangeId, Entry, State }
+
+// Where a change comes in the order that changes take effect.
+type Position = (Date, ChangeId)
+
+// What an entity carries on a date, once that day's changes have taken effect.
+pub fn carried_on(state: State, entity: EntityId, date: Date) -> Experience {
+  latest = state.ledger.all().under(entity).through((entity, date)).reversed().limit(1).to_list()
+  with_own_years(state, entity, latest, year => year <= date.year)
+}
+
+// What an entity carries just before a change.
+fn carried_into(state: State, entity: EntityId, position: Position) -> Experience {
+  (date, id) = position
+  latest = state.ledger.all().under(entity).before((entity, date, id)).reversed().limit(1).to_list()
+  with_own_years(state, entity, latest, year => began_before(year, date))
+}
+
+// Returns what the entity's latest entry left it with, if it has one, plus its own years that have
+// begun since then. Its earlier years are in that entry already, or have been passed on.
+fn with_own_years(
+  state: State,
+  entity: EntityId,
+  latest: [((EntityId, Date, ChangeId), Entry)],
+  has_begun: fn(Year) -> Bool,
+) -> Experience {
+  var carried = state.entities.get(entity)?.own else panic("the entity is registered")
+  carried.retain((year, _) => has_begun(year))
+  if latest.first() is some(((_, date, _), entry)) {
+    carried.retain((year, _) => not began_before(year, date))
+    experience.add(edit carried, entry.carried)
+  }
+
+  carried
+}
+
+// Replays every change, and returns the entities whose entries that alters.
+pub fn rebuild_all(edit state: State) -> Set<EntityId> {
+  var altered = Set<EntityId>()
+  for id in state.changes.all_by(it => it.order).keys() { altered.extend(replay(edit state, id)) }
+  altered
+}
+
+// Call this once a change has been recorded.
+pub fn rebuild_from_change(edit state: State, id: ChangeId) {
+  rebuild(edit state, [(change_by_id(state, id).date, id)])
+}
+
+// Call this once one of an entity's own years has been reported, replaced or removed.
+pub fn rebuild_from_year(edit state: State, entity: EntityId, year: Year) {
+  first_day = Date { year, month: 1, day: 1 }
+  later = state.changes.all_by(it => it.party).under(entity).after((entity, first_day))
+  rebuild(edit state, later.limit(1).map(row => (row.value().date, row.key())))
+}
+
+// Replays these changes. Wherever that alters a party's entry, its next change is replayed too. The
+// earliest always goes first, so none is replayed twice.
+fn rebuild(edit state: State, stale: [Position]) {
+  var pending = SortedSet.of(stale)
+  while pending.pop_first() is some(position) {
+    for entity in replay(edit state, position.1) {
+      if next_change(state, entity, position) is some(next) { _ = pending.add(next) }
+    }
+  }
+}
+
+// Writes a change's entries, and returns the parties whose entries are new or different.
+fn replay(edit state: State, id: ChangeId) -> List<EntityId> {
+  Change { date, terms } = change_by_id(state, id)
+  parties = terms.parties().keys()
+  var carried: Holdings = Map.of(parties, party => (party, carried_into(state, party, (date, id))))
+  var inherited = terms.transfer(edit carried), altered = List<EntityId>()
+  for party in parties {
+    entry = Entry {
+      inherited: inherited.swap_remove(party),
+      carried: carried.swap_remove(party) else Experience(),
+    }
+
+    if state.ledger.get((party, date, id)) == entry { continue }
+    state.ledger.put((party, date, id), entry)
+    altered.push(party)
+  }
+
+  altered
+}
+
+fn next_change(state: State, entity: EntityId, position: Position) -> Position? {
+  (date, id) = position
+  later = state.changes.all_by(it => it.party).under(entity).after((entity, date, id))
+  later.limit(1).map(row => (row.value().date, row.key())).first()
+}
+
+pub fn change_by_id(state: State, id: ChangeId) -> Change {
+  state.changes.get(id) else panic("the id is that of a stored change")
+}
