@@ -5,9 +5,9 @@ import json { Json }
 import time { Date }
 import server/http { Request, Response, SignedIn }
 import server/verbs { Verbs }
-import ./ledger
 import ./ownership { Change, Terms }
 import ./paging { PageQuery }
+import ./rebuilds
 import ./refusals
 import ./state { database }
 
@@ -46,7 +46,7 @@ fn record(caller: SignedIn<Text>, request: Request, body: ChangeBody) -> Respons
     id = tx.new_id()
     state.changes.insert(id, change)
     for entity in change.terms.parties() { refusals.check(state, entity) }
-    ledger.rebuild_from_change(edit state, id)
+    rebuilds.after_recording(edit state, edit tx, id)
     http.json_of(201, view(id, change))
   })
 }

@@ -4,9 +4,9 @@ import json { Json }
 import server/http { Request, Response, SignedIn }
 import server/verbs { Verbs }
 import ./experience { Amount, Figures, Year, YearView }
-import ./ledger
 import ./ownership { EntityId }
 import ./paging { PageQuery }
+import ./rebuilds
 import ./refusals
 import ./state { database, Entity, Name }
 
@@ -64,22 +64,22 @@ fn report_year(
   year: Year,
   body: YearBody,
 ) -> Response {
-  database.write(request, caller, (state, _) => {
+  database.write(request, caller, (state, tx) => {
     var entity = error.found(state.entities.get(id))
     entity.own[year] = Figures { payroll: body.payroll, losses: body.losses }
     state.entities.put(id, entity)
     refusals.check(state, id)
-    ledger.rebuild_from_year(edit state, id, year)
+    rebuilds.after_own_year(edit state, edit tx, id, year)
     http.json_of(200, view(id, entity))
   })
 }
 
 fn remove_year(caller: SignedIn<Text>, request: Request, id: EntityId, year: Year) -> Response {
-  database.write(request, caller, (state, _) => {
+  database.write(request, caller, (state, tx) => {
     var entity = error.found(state.entities.get(id))
     _ = error.found(entity.own.swap_remove(year))
     state.entities.put(id, entity)
-    ledger.rebuild_from_year(edit state, id, year)
+    rebuilds.after_own_year(edit state, edit tx, id, year)
     http.empty(204)
   })
 }

@@ -40,7 +40,7 @@ fn with_own_years(
   carried
 }
 
-// Replays every change, and returns the entities whose entries that alters.
+// Replays every change. Like the other rebuilds, it returns the entities whose entries it altered.
 pub fn rebuild_all(edit state: State) -> Set<EntityId> {
   var altered = Set<EntityId>()
   for id in state.changes.all_by(it => it.order).keys() { altered.extend(replay(edit state, id)) }
@@ -48,12 +48,12 @@ pub fn rebuild_all(edit state: State) -> Set<EntityId> {
 }
 
 // Call this once a change has been recorded.
-pub fn rebuild_from_change(edit state: State, id: ChangeId) {
+pub fn rebuild_from_change(edit state: State, id: ChangeId) -> Set<EntityId> {
   rebuild(edit state, [(change_by_id(state, id).date, id)])
 }
 
 // Call this once one of an entity's own years has been reported, replaced or removed.
-pub fn rebuild_from_year(edit state: State, entity: EntityId, year: Year) {
+pub fn rebuild_from_year(edit state: State, entity: EntityId, year: Year) -> Set<EntityId> {
   first_day = Date { year, month: 1, day: 1 }
   later = state.changes.all_by(it => it.party).under(entity).after((entity, first_day))
   rebuild(edit state, later.limit(1).map(row => (row.value().date, row.key())))
@@ -61,13 +61,16 @@ pub fn rebuild_from_year(edit state: State, entity: EntityId, year: Year) {
 
 // Replays these changes. Wherever that alters a party's entry, its next change is replayed too. The
 // earliest always goes first, so none is replayed twice.
-fn rebuild(edit state: State, stale: [Position]) {
-  var pending = SortedSet.of(stale)
+fn rebuild(edit state: State, stale: [Position]) -> Set<EntityId> {
+  var pending = SortedSet.of(stale), altered = Set<EntityId>()
   while pending.pop_first() is some(position) {
     for entity in replay(edit state, position.1) {
+      altered.add(entity)
       if next_change(state, entity, position) is some(next) { _ = pending.add(next) }
     }
   }
+
+  altered
 }
 
 // Writes a change's entries, and returns the parties whose entries are new or different.

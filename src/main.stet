@@ -7,12 +7,11 @@ import system
 import server/auth
 import server/config
 import server/http
-import server/rules
 import server/saved_state
 import ./change_routes
 import ./entity_routes
 import ./experience_routes
-import ./ledger
+import ./rebuilds
 import ./refusals
 import ./state { database }
 
@@ -21,14 +20,6 @@ fn add_routes(edit router: http.Router<Text>) {
   change_routes.add_routes(edit router)
   experience_routes.add_routes(edit router)
   router.health("/healthz", () => true)
-}
-
-// Replays every stored change. That should give the ledger that was saved, unless another build
-// wrote it, so it's tried on a copy and only saved if it's different.
-fn rebuild_at_startup() {
-  var trial = copy database.state().value
-  if ledger.rebuild_all(edit trial).is_empty() { return }
-  _ = database.change(rules.no_caller(), (state, _) => ledger.rebuild_all(edit state))
 }
 
 pub fn main() {
@@ -41,7 +32,7 @@ pub fn main() {
   // Check the settings first, since opening the data may upgrade it, and that can't be undone.
   http_config.validate(host)
   with saved_state.Store = database.open() {
-    rebuild_at_startup()
+    rebuilds.at_startup()
     cores.each(config.core_count(port), _ => {
       http.serve(
         host,

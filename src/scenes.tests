@@ -1,6 +1,6 @@
 // Helpers for tests that run the real server on a simulated network, disk and clock.
 import json
-import server/scenarios { Reply, TestClient, as_user }
+import server/scenarios { Checkpoint, Reply, TestClient, as_user }
 import ./experience { YearView }
 import ./main
 import ./ownership { Percent }
@@ -78,3 +78,8 @@ pub fn experience_of(id: Str, as_of: Str) -> Reply {
 }
 
 pub fn carried(id: Str, as_of: Str) -> Text { years_at(experience_of(id, as_of), "carried") }
+
+// The log's lines about rebuilds, from the entity on.
+pub fn rebuilds_logged(since: Checkpoint) -> List<Text> {
+  since.log_lines().filter_map(line => Text(try line.cut_text("info: rebuilt ").1)).sorted()
+}

@@ -1,0 +1,42 @@
+import server/scenarios { checkpoint, kill, set_disk_fault, start }
+import ./scenes {
+  acquisition, add_change, add_entity, analyst, rebuilds_logged, report, with_server,
+}
+
+with scenarios
+
+test "each entity that's rebuilt is logged with the cause, and no other is" {
+  with_server(() => {
+    for id in ["a", "b", "c", "x", "y"] { add_entity(id, [(2020, "10", "1")]) }
+    _ = add_change(acquisition("2024-01-01", "b", "c"))
+    _ = add_change(acquisition("2024-01-01", "x", "y"))
+
+    before_change = checkpoint()
+    id = add_change(acquisition("2022-01-01", "a", "b"))
+    expect rebuilds_logged(before_change)
+      == ["a", "b", "c"].map(entity => "entity={entity} cause=recorded change={id}")
+
+    before_year = checkpoint()
+    _ = report("a", 2021, "5", "0")
+    expect rebuilds_logged(before_year)
+      == ["b", "c"].map(entity => "entity={entity} cause=own_year of=a year=2021")
+  })
+}
+
+test "no rebuild is logged for a change that isn't saved, a repeated request or a restart" {
+  with_server(() => {
+    for id in ["a", "b", "c"] { add_entity(id, [(2020, "10", "1")]) }
+    client = analyst().with_header("idempotency-key", "sale-of-a")
+    expect client.post("/changes", acquisition("2022-01-01", "a", "b")).status() == 201
+
+    since = checkpoint()
+    expect client.post("/changes", acquisition("2022-01-01", "a", "b")).status() == 201
+    set_disk_fault(:full)
+    expect analyst().post("/changes", acquisition("2023-01-01", "b", "c")).status() == 507
+    set_disk_fault(:ok)
+    kill()
+    start([])
+    expect since.was_logged("replayed the stored changes changes=1")
+    expect rebuilds_logged(since).is_empty()
+  })
+}
