@@ -15,6 +15,8 @@ pub fn add_routes(edit router: http.Router<Text>) {
   router.read("GET /changes", list)
   router.read("GET /changes/:id", show)
   router.write("POST /changes", record)
+  router.write("PUT /changes/:id", correct)
+  router.write("DELETE /changes/:id", withdraw)
 }
 
 data ChangeView is Json { id: Text, date: Date, terms: Flat<Terms> }
@@ -48,5 +50,26 @@ fn record(caller: SignedIn<Text>, request: Request, body: ChangeBody) -> Respons
     for entity in change.terms.parties() { refusals.check(state, entity) }
     rebuilds.after_recording(edit state, edit tx, id)
     http.json_of(201, view(id, change))
+  })
+}
+
+fn correct(caller: SignedIn<Text>, request: Request, id: Str, body: ChangeBody) -> Response {
+  change = Change { date: body.date, terms: body.terms.value }
+  database.write(request, caller, (state, tx) => {
+    replaced = error.found(state.changes.get(id))
+    state.changes.put(id, change)
+    for entity in change.terms.parties() { refusals.check(state, entity) }
+    rebuilds.after_correction(edit state, edit tx, id, replaced)
+    http.json_of(200, view(id, change))
+  })
+}
+
+// Corrects a change that should never have been recorded. Removing one can't cause a conflict.
+fn withdraw(caller: SignedIn<Text>, request: Request, id: Str) -> Response {
+  database.write(request, caller, (state, tx) => {
+    removed = error.found(state.changes.get(id))
+    state.changes.remove(id)
+    rebuilds.after_withdrawal(edit state, edit tx, id, removed)
+    http.empty(204)
   })
 }

@@ -1,7 +1,7 @@
 import tasks
 import server/scenarios { kill, start }
 import ./scenes {
-  acquisition, add_entity, analyst, merger, new_start, partial_sale, add_change, report,
+  acquisition, add_entity, analyst, carried, merger, new_start, partial_sale, add_change, report,
   with_server,
 }
 
@@ -96,5 +96,83 @@ test "when two analysts sell the same entity at once, only one sale is recorded"
     }))
 
     expect statuses.sorted() == [201, 409]
+  })
+}
+
+// a is bought by b, which later merges with c to form d. Returns the id of the first change.
+fn set_up_chain() -> Text {
+  add_entity("a", [(2020, "100", "10")])
+  add_entity("b", [(2020, "20", "2")])
+  add_entity("c", [(2020, "3", "0")])
+  for id in ["d", "x"] { add_entity(id) }
+  _ = add_change(merger("2024-01-01", ["b", "c"], "d"))
+  add_change(acquisition("2022-01-01", "a", "b"))
+}
+
+test "correcting a change's rule or successor rebuilds every successor down the line" {
+  with_server(() => {
+    path = "/changes/{set_up_chain()}"
+    for (change, in_d, in_x) in [
+      (new_start("2022-01-01", "a", "b"), "2020 23.00 2.00", ""),
+      (
+        partial_sale("2022-01-01", "a", [("b", 30), ("x", 70)]),
+        "2020 53.00 5.00",
+        "2020 70.00 7.00",
+      ),
+      (acquisition("2022-01-01", "a", "x"), "2020 23.00 2.00", "2020 100.00 10.00"),
+      (acquisition("2022-01-01", "a", "b"), "2020 123.00 12.00", ""),
+    ] {
+      expect analyst().put(path, change).status() == 200
+      expect carried("d", "2024-01-01") == in_d and carried("x", "2024-01-01") == in_x
+    }
+  })
+}
+
+test "correcting a change's date moves the transfer" {
+  with_server(() => {
+    path = "/changes/{set_up_chain()}"
+    expect analyst().put(path, acquisition("2023-01-01", "a", "b")).status() == 200
+    expect carried("a", "2022-12-31") == "2020 100.00 10.00"
+    expect carried("b", "2022-12-31") == "2020 20.00 2.00"
+    expect carried("b", "2023-01-01") == "2020 120.00 12.00"
+  })
+}
+
+test "a correction that contradicts the records changes nothing" {
+  with_server(() => {
+    path = "/changes/{set_up_chain()}"
+    expect analyst().put(path, acquisition("2024-06-01", "a", "b")).status() == 409
+    expect analyst().put("/changes/none", acquisition("2022-01-01", "a", "b")).status() == 404
+    expect analyst().get(path).text_at("date") == "2022-01-01"
+    expect carried("d", "2024-01-01") == "2020 123.00 12.00"
+  })
+}
+
+test "withdrawing a change gives the predecessor its experience back" {
+  with_server(() => {
+    path = "/changes/{set_up_chain()}"
+    expect analyst().delete(path).status() == 204
+    expect analyst().delete(path).status() == 404
+    expect carried("a", "2024-01-01") == "2020 100.00 10.00"
+    expect carried("d", "2024-01-01") == "2020 23.00 2.00"
+  })
+}
+
+test "when two corrections and a late report race, the experience matches what was kept" {
+  with_server(() => {
+    path = "/changes/{set_up_chain()}"
+    statuses = simulate(only: [], () => tasks.map_index(3, i => match i {
+      0 => analyst().put(path, acquisition("2022-01-01", "a", "x")).status()
+      1 => analyst().put(path, acquisition("2022-01-01", "a", "c")).status()
+      else => report("a", 2020, "500", "0").status()
+    }))
+
+    expect statuses == [200, 200, 200]
+    expect (carried("d", "2024-01-01"), carried("x", "2024-01-01"))
+      == if analyst().get(path).text_at("successor") == "x" {
+        ("2020 23.00 2.00", "2020 500.00 0.00")
+      } else {
+        ("2020 523.00 2.00", "")
+      }
   })
 }

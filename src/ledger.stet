@@ -47,9 +47,20 @@ pub fn rebuild_all(edit state: State) -> Set<EntityId> {
   altered
 }
 
-// Call this once a change has been recorded.
-pub fn rebuild_from_change(edit state: State, id: ChangeId) -> Set<EntityId> {
-  rebuild(edit state, [(change_by_id(state, id).date, id)])
+// Call this once a change has been recorded, corrected or withdrawn. `replaced` is the version that
+// was stored until then.
+pub fn rebuild_from_change(edit state: State, id: ChangeId, replaced: Change?) -> Set<EntityId> {
+  var stale = List<Position>(), former_parties = Set<EntityId>()
+  if replaced is some(Change { date, terms }) {
+    former_parties = terms.parties()
+    for party in former_parties {
+      state.ledger.remove((party, date, id))
+      if next_change(state, party, (date, id)) is some(next) { stale.push(next) }
+    }
+  }
+
+  if state.changes.get(id) is some(change) { stale.push((change.date, id)) }
+  former_parties.union(rebuild(edit state, stale))
 }
 
 // Call this once one of an entity's own years has been reported, replaced or removed.

@@ -5,11 +5,19 @@ import server/rules
 import server/saved_state { Tx }
 import ./experience { Year }
 import ./ledger
-import ./ownership { EntityId }
+import ./ownership { Change, EntityId }
 import ./state { database, ChangeId, State }
 
 pub fn after_recording(edit state: State, edit tx: Tx, id: ChangeId) {
-  log(edit tx, ledger.rebuild_from_change(edit state, id), "cause=recorded change={id}")
+  log(edit tx, ledger.rebuild_from_change(edit state, id, none), "cause=recorded change={id}")
+}
+
+pub fn after_correction(edit state: State, edit tx: Tx, id: ChangeId, replaced: Change) {
+  log(edit tx, ledger.rebuild_from_change(edit state, id, replaced), "cause=corrected change={id}")
+}
+
+pub fn after_withdrawal(edit state: State, edit tx: Tx, id: ChangeId, removed: Change) {
+  log(edit tx, ledger.rebuild_from_change(edit state, id, removed), "cause=withdrawn change={id}")
 }
 
 pub fn after_own_year(edit state: State, edit tx: Tx, entity: EntityId, year: Year) {

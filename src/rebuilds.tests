@@ -40,3 +40,21 @@ test "no rebuild is logged for a change that isn't saved, a repeated request or 
     expect rebuilds_logged(since).is_empty()
   })
 }
+
+test "a correction and a withdrawal log the entities that lose experience too" {
+  with_server(() => {
+    for id in ["a", "b", "c", "x"] { add_entity(id, [(2020, "10", "1")]) }
+    id = add_change(acquisition("2022-01-01", "a", "b"))
+    _ = add_change(acquisition("2024-01-01", "b", "c"))
+
+    before_correction = checkpoint()
+    _ = analyst().put("/changes/{id}", acquisition("2022-01-01", "a", "x"))
+    expect rebuilds_logged(before_correction)
+      == ["a", "b", "c", "x"].map(entity => "entity={entity} cause=corrected change={id}")
+
+    before_withdrawal = checkpoint()
+    _ = analyst().delete("/changes/{id}")
+    expect rebuilds_logged(before_withdrawal)
+      == ["a", "x"].map(entity => "entity={entity} cause=withdrawn change={id}")
+  })
+}
