@@ -22,12 +22,16 @@ pub fn add_entity(id: Str, years: [(Int, Str, Str)] = []) {
 }
 
 pub fn report(id: Str, year: Int, payroll: Str, losses: Str) -> Reply {
-  analyst().put("/entities/{id}/years/{year}", "\{\"payroll\":{payroll},\"losses\":{losses}}")
+  analyst().put("/entities/{id}/years/{year}", figures(payroll, losses))
 }
 
-// Shortens a reply's list of years to the form "2022 100.00 5.00, 2023 120.00 0.00".
-pub fn years_at(reply: Reply, path: Str) -> Text {
-  years = json.decode<List<YearView>>(reply.json_at(path))
+pub fn figures(payroll: Str, losses: Str) -> Text { "\{\"payroll\":{payroll},\"losses\":{losses}}" }
+
+pub fn years_at(reply: Reply, path: Str) -> Text { short_years(reply.json_at(path)) }
+
+// Shortens a JSON list of years to the form "2022 100.00 5.00, 2023 120.00 0.00".
+pub fn short_years(list: Str) -> Text {
+  years = json.decode<List<YearView>>(list)
   years.map(row => "{row.year} {row.payroll} {row.losses}").join(", ")
 }
 
