@@ -1,6 +1,8 @@
 import server/scenarios { checkpoint, kill, set_disk_fault, start }
+import ./main
 import ./scenes {
-  acquisition, add_change, add_entity, analyst, rebuilds_logged, report, with_server,
+  acquisition, add_change, add_entity, analyst, carried, token, rebuilds_logged, report,
+  with_server,
 }
 
 with scenarios
@@ -56,5 +58,41 @@ test "a correction and a withdrawal log the entities that lose experience too" {
     _ = analyst().delete("/changes/{id}")
     expect rebuilds_logged(before_withdrawal)
       == ["a", "x"].map(entity => "entity={entity} cause=withdrawn change={id}")
+  })
+}
+
+// With DAMAGE set, this first saves a ledger in which nobody carries anything, as a faulty build
+// might.
+fn main_after_damage() -> u8 {
+  if Env.get("DAMAGE") is not none {
+    empty_the_entries() catch _ { return 1 }
+  }
+
+  main.main()
+}
+
+fn empty_the_entries() {
+  with saved_state.Store = database.open() {
+    database.change(
+      rules.no_caller(),
+      (state, _) => for key in state.ledger.all().keys() {
+        _ = state.ledger.update(key, entry => entry.carried.clear())
+      },
+    )
+
+    database.close()
+  }
+}
+
+test "a restart rebuilds a wrong ledger from the stored changes" {
+  scenarios.run(main_after_damage, settings: ["ANALYST_TOKENS=ann:{token}"], () => {
+    for id in ["a", "b", "c"] { add_entity(id, [(2020, "10", "1")]) }
+    _ = add_change(acquisition("2024-01-01", "b", "c"))
+    _ = add_change(acquisition("2022-01-01", "a", "b"))
+    kill()
+    since = checkpoint()
+    start(["DAMAGE=1"])
+    expect carried("c", "2024-01-01") == "2020 30.00 3.00"
+    expect rebuilds_logged(since) == ["entity=b cause=startup", "entity=c cause=startup"]
   })
 }
