@@ -67,7 +67,7 @@ pub fn rebuild_from_change(edit state: State, id: ChangeId, replaced: Change?) -
 pub fn rebuild_from_year(edit state: State, entity: EntityId, year: Year) -> Set<EntityId> {
   first_day = Date { year, month: 1, day: 1 }
   later = state.changes.all_by(it => it.party).under(entity).after((entity, first_day))
-  rebuild(edit state, later.limit(1).map(row => (row.value().date, row.key())))
+  rebuild(edit state, later.limit(1).keys().map(next => (state.date_of(next), next)))
 }
 
 // Replays these changes. Wherever that alters a party's entry, its next change is replayed too. The
@@ -107,7 +107,7 @@ fn replay(edit state: State, id: ChangeId) -> List<EntityId> {
 fn next_change(state: State, entity: EntityId, position: Position) -> Position? {
   (date, id) = position
   later = state.changes.all_by(it => it.party).under(entity).after((entity, date, id))
-  later.limit(1).map(row => (row.value().date, row.key())).first()
+  later.limit(1).keys().map(next => (state.date_of(next), next)).first()
 }
 
 pub fn change_by_id(state: State, id: ChangeId) -> Change {

@@ -48,6 +48,11 @@ pub State is store.Tables
 
 pub const database = saved_state.Database<State>.new()
 
+// This is asked once for each party to a change, so it mustn't copy the change and all its parties.
+pub fn State.date_of(self, id: ChangeId) -> Date {
+  @changes.read(id, change => change.date) else panic("the id is that of a stored change")
+}
+
 // A way in which the records about one entity contradict each other.
 pub type Conflict = unknown_entity | change_after_end(ends_on: Date) | year_after_end(ends_on: Date)
 
@@ -56,10 +61,11 @@ pub type Conflict = unknown_entity | change_after_end(ends_on: Date) | year_afte
 pub fn State.conflict(self, id: EntityId) -> Conflict? {
   entity = @entities.get(id) else return :unknown_entity
   latest = @changes.all_by(it => it.party).under(id).reversed().limit(1).keys()
-  for (ending, change) in @changes.all_with_key(it => it.ended, id).to_list() {
-    if not latest.has(ending) { return :change_after_end(change.date) }
-    if entity.own.any((year, _) => not began_before(year, change.date)) {
-      return :year_after_end(change.date)
+  for ending in @changes.all_with_key(it => it.ended, id).keys() {
+    ends_on = @date_of(ending)
+    if not latest.has(ending) { return :change_after_end(ends_on) }
+    if entity.own.any((year, _) => not began_before(year, ends_on)) {
+      return :year_after_end(ends_on)
     }
   }
 
