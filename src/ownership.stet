@@ -1,4 +1,6 @@
-// The rules under which a business changes hands, and what each one does with its experience.
+// The ways in which a business can change hands, and who takes part in each.
+part transfer
+
 import json { Json }
 import maps
 import time { Date }
@@ -68,228 +70,4 @@ pub fn began_before(year: Year, date: Date) -> Bool {
   claim result == (Date { year, month: 1, day: 1 } < date)
 
   year < date.year or (year == date.year and (date.month, date.day) != (1, 1))
-}
-
-// Some entities' experience. One that isn't listed has none.
-pub type Holdings = Map<EntityId, Experience>
-
-pub fn cents_of(holdings: Holdings, entity: EntityId, year: Year, measure: Measure) -> Int {
-  cents(holdings.get(entity) else return 0, year, measure)
-}
-
-pub fn total_cents(holdings: Holdings, year: Year, measure: Measure) -> i128 {
-  maps.sum(holdings, held => cents(held, year, measure))
-}
-
-// Applies a change to what its parties carry, and returns what each successor inherits.
-pub fn Terms.transfer(self, edit carried: Holdings) -> Holdings {
-  claim every entity: EntityId { result.has(entity) == @successors().has(entity) }
-  claim every year: Year, measure: Measure {
-    @follows_rule(result, @cents_of_predecessors(old carried, year, measure), year, measure)
-  }
-
-  // A predecessor keeps only its stated share, and a successor adds to what it had.
-  claim every year: Year, measure: Measure, entity: EntityId {
-    spec kept = if @predecessors().has(entity) {
-      0
-    } else {
-      cents_of(old carried, entity, year, measure)
-    }
-
-    cents_of(carried, entity, year, measure) == kept + cents_of(result, entity, year, measure)
-  }
-
-  // Nothing is counted twice, and nothing is lost but the experience of a business that closed.
-  claim every year: Year, measure: Measure {
-    spec dropped = if self is :new_start(_) {
-      @cents_of_predecessors(old carried, year, measure)
-    } else {
-      0
-    }
-
-    total_cents(carried, year, measure) == total_cents(old carried, year, measure) - dropped
-  }
-
-  inherited = @inheritances(withdraw(edit carried, @predecessors()))
-  deposit(edit carried, inherited)
-  inherited
-}
-
-spec fn Terms.cents_of_predecessors(self, holdings: Holdings, year: Year, measure: Measure) -> Int {
-  match self {
-    :acquisition(handover) | :new_start(handover) =>
-      cents_of(holdings, handover.predecessor, year, measure)
-    :merger(merger) =>
-      merger.predecessors.keys().sum(each => cents_of(holdings, each, year, measure))
-    :partial_sale(sale) => cents_of(holdings, sale.predecessor, year, measure)
-  }
-}
-
-// What each rule says that its successors inherit, if the predecessors had `whole` between them.
-spec fn Terms.follows_rule(
-  self,
-  inherited: Holdings,
-  whole: Int,
-  year: Year,
-  measure: Measure,
-) -> Bool {
-  match self {
-    :acquisition(handover) => cents_of(inherited, handover.successor, year, measure) == whole
-    :merger(merger) => cents_of(inherited, merger.successor, year, measure) == whole
-    :new_start(handover) => cents_of(inherited, handover.successor, year, measure) == 0
-    :partial_sale(sale) => every successor, share in sale.shares {
-      is_share(cents_of(inherited, successor, year, measure), whole, share.units, hundred_percent)
-    }
-  }
-}
-
-// Takes these entities' experience out of `holdings`, and returns it.
-fn withdraw(edit holdings: Holdings, entities: Set<EntityId>) -> Holdings {
-  claim every year: Year, measure: Measure {
-    total_cents(result, year, measure)
-        == entities.keys().sum(each => cents_of(old holdings, each, year, measure))
-      and total_cents(holdings, year, measure) + total_cents(result, year, measure)
-        == total_cents(old holdings, year, measure)
-  }
-
-  claim every entity: EntityId {
-    identical(
-      holdings.get(entity),
-      if entities.has(entity) { none } else { (old holdings).get(entity) },
-    )
-  }
-
-  var taken = Holdings()
-  ids = entities.keys()
-  for done, id in ids {
-    invariant every entity: EntityId {
-      if ids[..done].has(entity) {
-        not holdings.has(entity)
-      } else {
-        not taken.has(entity) and identical(holdings.get(entity), (old holdings).get(entity))
-      }
-    }
-
-    invariant every year: Year, measure: Measure {
-      total_cents(taken, year, measure)
-          == ids[..done].sum(each => cents_of(old holdings, each, year, measure))
-        and total_cents(holdings, year, measure) + total_cents(taken, year, measure)
-          == total_cents(old holdings, year, measure)
-    }
-
-    if holdings.swap_remove(id) is some(held) { taken[id] = held }
-  }
-
-  taken
-}
-
-fn deposit(edit holdings: Holdings, more: Holdings) {
-  claim every year: Year, measure: Measure, entity: EntityId {
-    cents_of(holdings, entity, year, measure)
-      == cents_of(old holdings, entity, year, measure) + cents_of(more, entity, year, measure)
-  }
-
-  claim every year: Year, measure: Measure {
-    total_cents(holdings, year, measure)
-      == total_cents(old holdings, year, measure) + total_cents(more, year, measure)
-  }
-
-  entries = more.entry_list()
-  for done, entry in entries {
-    invariant every year: Year, measure: Measure, entity: EntityId {
-      cents_of(holdings, entity, year, measure)
-        == cents_of(old holdings, entity, year, measure)
-          + if entries[..done].any(each => each.key == entity) {
-            cents_of(more, entity, year, measure)
-          } else {
-            0
-          }
-    }
-
-    invariant every year: Year, measure: Measure {
-      total_cents(holdings, year, measure)
-        == total_cents(old holdings, year, measure)
-          + entries[..done].sum(each => cents(each.value, year, measure))
-    }
-
-    experience.add(edit holdings.get_or_insert(entry.key, Experience()), entry.value)
-  }
-}
-
-// Returns what each successor inherits, given what each predecessor passes on.
-fn Terms.inheritances(self, passed: Holdings) -> Holdings {
-  claim every entity: EntityId { result.has(entity) == @successors().has(entity) }
-  claim every year: Year, measure: Measure {
-    @follows_rule(result, total_cents(passed, year, measure), year, measure)
-  }
-
-  claim every year: Year, measure: Measure {
-    total_cents(result, year, measure)
-      == if self is :new_start(_) { 0 } else { total_cents(passed, year, measure) }
-  }
-
-  match self {
-    :acquisition(handover) => only(handover.successor, combine(passed))
-    :merger(merger) => only(merger.successor, combine(passed))
-    :partial_sale(sale) => share_out(combine(passed), sale.shares)
-    :new_start(handover) => only(handover.successor, Experience())
-  }
-}
-
-fn only(entity: EntityId, take held: Experience) -> Holdings {
-  var holdings = Holdings()
-  holdings[entity] = held
-  holdings
-}
-
-fn combine(holdings: Holdings) -> Experience {
-  claim every year: Year, measure: Measure {
-    cents(result, year, measure) == total_cents(holdings, year, measure)
-  }
-
-  var total = Experience()
-  entries = holdings.entry_list()
-  for done, entry in entries {
-    invariant every year: Year, measure: Measure {
-      cents(total, year, measure) == entries[..done].sum(each => cents(each.value, year, measure))
-    }
-
-    experience.add(edit total, entry.value)
-  }
-
-  total
-}
-
-fn share_out(whole: Experience, shares: Shares) -> Holdings {
-  claim every entity: EntityId { result.has(entity) == shares.has(entity) }
-  claim every year: Year, measure: Measure {
-    total_cents(result, year, measure) == cents(whole, year, measure)
-  }
-
-  claim every year: Year, measure: Measure {
-    every successor, share in shares {
-      is_share(
-        cents_of(result, successor, year, measure),
-        cents(whole, year, measure),
-        share.units,
-        hundred_percent,
-      )
-    }
-  }
-
-  // An odd cent goes by id, so that it doesn't matter in which order the shares were written.
-  entries = shares.entry_list().sorted_by(entry => entry.key[..])
-  parts = experience.split(whole, entries.map(entry => entry.value.units))
-  var holdings = Holdings()
-  for done, entry in entries {
-    invariant every i in 0..entries.size { holdings.has(entries[i].key) == (i < done) }
-    invariant every i in 0..done { identical(holdings[entries[i].key], parts[i]) }
-    invariant every year: Year, measure: Measure {
-      total_cents(holdings, year, measure) == parts[..done].sum(part => cents(part, year, measure))
-    }
-
-    holdings[entry.key] = parts[done]
-  }
-
-  holdings
 }
