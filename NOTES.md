@@ -14,3 +14,13 @@
 4. After a correction, every entity has the experience that it would have if the change had been recorded correctly in the first place.
 5. A restart changes nobody's experience.
 6. A shutdown never leaves a correction half done, and never loses one that was acknowledged.
+
+## Other rules
+- Changes on the same date take effect in the order that they were first recorded, and a correction keeps its place. To reorder two, withdraw one and record it again.
+- A change may be dated in the future. It then shows only in queries as of that date or later, but conflicts with it are refused at once.
+- A partial sale divides all that the seller carries, including what it had inherited.
+- Each share is rounded down to a cent. The cents left over go to the shares that lost the most, and in a tie to the earlier id.
+- A successor keeps the experience that it already had, even under `new_start`.
+- A change's `inherited` item stays in the successor's answer after it has passed that experience on. Only `carried` goes down.
+- Of two corrections to one change, the one that's saved later wins.
+- An entity can be renamed, but never removed.
