@@ -1,5 +1,5 @@
 // Tests of the whole server. Most of this runs random work on both it and a plain model.
-import json
+import json { Json }
 import random { Rng }
 import server/scenarios { anonymous, checkpoint, kill, served_routes, start }
 import ./experience { Dollars, YearView }
@@ -14,16 +14,32 @@ with scenarios
 
 fn pick<T: Copy + Owned>(edit rng: Rng, choices: [T]) -> T { choices[rng.below(choices.size)] }
 
-// Half of these leave the seller in business, since a run soon has nobody left to trade otherwise.
+// A third of the time the shares are as even as they can be, which makes for ties.
+fn random_shares(edit rng: Rng, owners: [Business]) -> List<(Business, Int)> {
+  is_even = rng.below(3) == 0
+  var shares = List<(Business, Int)>(), left = 10_000
+  for at, owner in owners {
+    others = owners.size - at - 1
+    share = if is_even or others == 0 { left / (others + 1) } else { 1 + rng.below(left - others) }
+    shares.push((owner, share))
+    left -= share
+  }
+
+  shares
+}
+
+// Many of these leave the seller in business, since a run soon has nobody left to trade otherwise.
 fn random_deal(edit rng: Rng) -> Deal {
-  [x, y, z] = List.filled_by(3, _ => pick(edit rng, Business.all)) else panic("there are three")
-  percent = pick(edit rng, [1, 33, 50, 99])
+  var names = copy Business.all
+  rng.shuffle(edit names)
+  if rng.below(8) == 0 { names[1] = names[pick(edit rng, [0, 2])] }
+  count = 2 + rng.below(4)
   match rng.below(8) {
-    0 => :acquisition(x, y)
-    1 => :merger(x, y, z)
-    2 => :new_start(x, y)
-    3 => :partial_sale(x, percent, y, z)
-    else => :partial_sale(x, percent, y, x)
+    0 => :acquisition(names[0], names[1])
+    1 | 2 => :merger(copy names[1..1 + count], names[0])
+    3 => :new_start(names[0], names[1])
+    4 => :partial_sale(names[0], random_shares(edit rng, names[1..1 + count]))
+    else => :partial_sale(pick(edit rng, names[..count]), random_shares(edit rng, names[..count]))
   }
 }
 
@@ -31,11 +47,12 @@ fn body_of(day: Day, deal: Deal) -> Text {
   match deal {
     :acquisition(from, to) => acquisition(day.text, from.name, to.name)
     :new_start(from, to) => new_start(day.text, from.name, to.name)
-    :merger(first, second, to) => merger(day.text, [first.name, second.name], to.name)
-    :partial_sale(from, percent, to, rest_to) => partial_sale(day.text, from.name, [
-      (to.name, ownership.Percent(percent)),
-      (rest_to.name, ownership.Percent(100 - percent)),
-    ])
+    :merger(from, to) => merger(day.text, from.map(each => Text(each.name)), to.name)
+    :partial_sale(from, shares) => partial_sale(
+      day.text,
+      from.name,
+      shares.map(((to, share)) => (Text(to.name), ownership.Percent.units(share))),
+    )
   }
 }
 
@@ -84,13 +101,49 @@ fn correct(edit model: Model, at: Int, change: Recorded) {
   expect reply.status() == try_edit(edit model, 200, it => it.changes[at] = change)
 }
 
+// A figure's year, and 0 for payroll or 1 for losses.
+const all_figures: [(Year, Int)] = [
+  (2020, 0),
+  (2020, 1),
+  (2021, 0),
+  (2021, 1),
+  (2022, 0),
+  (2022, 1),
+]
+
+// Reads each of `all_figures` from a reply's list of years, which can have no other years.
+fn cents_in(years: [YearView]) -> List<Int> {
+  expect years.all(row => 2020 <= row.year <= 2022)
+  all_figures.map(((year, figure)) => {
+    row = years.first_where(each => each.year == year) else return 0
+    if figure == 0 { row.payroll.units } else { row.losses.units }
+  })
+}
+
+data Answer is Json { carried: List<YearView>, inherited: List<Inheritance> }
+
+data Inheritance {
+  change: Text,
+  date: Text,
+  rule: Text,
+  predecessors: List<Text>,
+  years: List<YearView>,
+}
+
 fn expect_same_experience(model: Model, as_of: Day) {
+  traces = all_figures.map(((year, figure)) => model.follow(as_of, year, figure))
   for business in Business.all {
-    years = json.decode<List<YearView>>(experience_of(business.name, as_of.text).json_at("carried"))
-    for year in 2020..=2022 {
-      row = years.first_where(each => each.year == year)
-      expect (row?.payroll.units else 0) == model.balances(as_of, year, 0)[Int(business)]
-      expect (row?.losses.units else 0) == model.balances(as_of, year, 1)[Int(business)]
+    answer = json.decode<Answer>(experience_of(business.name, as_of.text).body)
+    expect cents_in(answer.carried) == traces.map(each => each.carried[Int(business)])
+
+    changes = model.successions(business, as_of)
+    expect answer.inherited.map(item => item.change) == changes.map(change => change.id)
+    for at, change in changes {
+      item = answer.inherited[at]
+      expect item.date == change.day.text and item.rule == change.deal.rule()
+      expect item.predecessors == change.deal.sides().0.map(from => Text(from.name)).sorted()
+      expect cents_in(item.years)
+        == traces.map(each => each.inherited.get((change.id, business)) else 0)
     }
   }
 }

@@ -1,7 +1,7 @@
 // A slow, plain version of the service, written from SPEC.md and NOTES.md. It follows one figure at
 // a time through every change, and mustn't call any of the code that it checks.
 
-pub type Business = a | b | c | d | e | f
+pub type Business = a | b | c | d | e | f | g | h
 pub type Year = Int where 2020 <= it <= 2022
 pub type Cents = Int where 0 <= it <= 100_000
 
@@ -13,12 +13,11 @@ pub table Day | text: Str    | year: Int | last_year_passed_on: Int {
   early_2023  | "2023-01-01" | 2023      | 2022
 }
 
-pub type Percent = Int where 1 <= it <= 99
-
+// Each share is in hundredths of a percent.
 pub type Deal =
   | acquisition(from: Business, to: Business)
-  | merger(first: Business, second: Business, to: Business)
-  | partial_sale(from: Business, percent: Percent, to: Business, rest_to: Business)
+  | merger(from: List<Business>, to: Business)
+  | partial_sale(from: Business, shares: List<(Business, Int)>)
   | new_start(from: Business, to: Business)
 
 pub data Recorded { id: Text, day: Day, deal: Deal }
@@ -26,12 +25,28 @@ pub data Recorded { id: Text, day: Day, deal: Deal }
 // `own` has payroll and then losses. `changes` is in the order that they were first recorded.
 pub data Model { own: Map<(Business, Year), [Cents; 2]> = Map(), changes: List<Recorded> = [] }
 
-pub fn Deal.is_well_formed(self) -> Bool {
+pub fn Deal.rule(self) -> Text {
   match self {
-    :acquisition(from, to) | :new_start(from, to) => from != to
-    :merger(first, second, to) => first != second and first != to and second != to
-    :partial_sale(_, _, to, rest_to) => to != rest_to
+    :acquisition(_, _) => "acquisition"
+    :merger(_, _) => "merger"
+    :partial_sale(_, _) => "partial_sale"
+    :new_start(_, _) => "new_start"
   }
+}
+
+// Its predecessors, and then its successors.
+pub fn Deal.sides(self) -> (List<Business>, List<Business>) {
+  match self {
+    :acquisition(from, to) | :new_start(from, to) => ([from], [to])
+    :merger(from, to) => (from, [to])
+    :partial_sale(from, shares) => ([from], shares.map(share => share.0))
+  }
+}
+
+pub fn Deal.is_well_formed(self) -> Bool {
+  (from, to) = @sides()
+  named = if self is :partial_sale(_, _) { to } else { from + to }
+  Set.of(named).size == named.size
 }
 
 fn Model.in_order(self) -> List<Recorded> { @changes.sorted_by(change => Int(change.day)) }
@@ -40,12 +55,7 @@ fn Model.in_order(self) -> List<Recorded> { @changes.sorted_by(change => Int(cha
 pub fn Model.is_consistent(self) -> Bool {
   var ended = List<Business>()
   for change in @in_order() {
-    (from, to): (List<Business>, List<Business>) = match change.deal {
-      :acquisition(from, to) | :new_start(from, to) => ([from], [to])
-      :merger(first, second, to) => ([first, second], [to])
-      :partial_sale(from, _, to, rest_to) => ([from], [to, rest_to])
-    }
-
+    (from, to) = change.deal.sides()
     if (from + to).any(business => ended.has(business)) { return false }
     for business in from.filter(each => not to.has(each)) {
       for year in change.day.last_year_passed_on + 1..=2022 {
@@ -59,32 +69,49 @@ pub fn Model.is_consistent(self) -> Bool {
   true
 }
 
-// Every business's payroll (figure 0) or losses (figure 1) for one year, as of a day.
-pub fn Model.balances(self, as_of: Day, year: Year, figure: Int) -> List<Int> {
-  var held = List.filled(Business.all.size, 0)
-  if year > as_of.year { return held }
+// Where one figure has gone. `carried` has an amount for each business, and `inherited` has what
+// each change, by its id, gave each successor.
+pub data Trace { carried: List<Int>, inherited: Map<(Text, Business), Int> = Map() }
+
+// The changes that a business had inherited by, as of a day.
+pub fn Model.successions(self, business: Business, as_of: Day) -> List<Recorded> {
+  @in_order()
+    .filter(change => Int(change.day) <= Int(as_of) and change.deal.sides().1.has(business))
+}
+
+// Follows the payroll (figure 0) or losses (figure 1) of one year, up to a day.
+pub fn Model.follow(self, as_of: Day, year: Year, figure: Int) -> Trace {
+  var held = List.filled(Business.all.size, 0), inherited = Map<(Text, Business), Int>()
+  if year > as_of.year { return Trace { carried: held } }
   for (business, own_year), figures in @own {
     if own_year == year { held[Int(business)] = figures[figure] }
   }
 
   for change in @in_order() {
     if Int(change.day) > Int(as_of) or year > change.day.last_year_passed_on { continue }
-    match change.deal {
-      :acquisition(from, to) => held[Int(to)] += replace(edit held[Int(from)], 0)
-      :new_start(from, _) => held[Int(from)] = 0
-      :merger(first, second, to) => for from in [first, second] {
-        held[Int(to)] += replace(edit held[Int(from)], 0)
-      }
-      :partial_sale(from, percent, to, rest_to) => {
-        whole = replace(edit held[Int(from)], 0)
+    var whole = 0
+    for from in change.deal.sides().0 { whole += replace(edit held[Int(from)], 0) }
+    gains: List<(Business, Int)> = match change.deal {
+      :acquisition(_, to) | :merger(_, to) => [(to, whole)]
+      :partial_sale(_, shares) => divide(whole, shares)
+      :new_start(_, _) => []
+    }
 
-        // To the nearest cent, and half a cent goes to the earlier name.
-        share = (whole * percent + if to.name < rest_to.name { 50 } else { 49 }) / 100
-        held[Int(to)] += share
-        held[Int(rest_to)] += whole - share
-      }
+    for (to, gain) in gains {
+      held[Int(to)] += gain
+      inherited[(change.id, to)] = gain
     }
   }
 
-  held
+  Trace { carried: held, inherited }
+}
+
+// Rounds each share down, and gives the cents that are left to those that lost the most, or in a
+// tie to the earlier name.
+fn divide(whole: Int, shares: [(Business, Int)]) -> List<(Business, Int)> {
+  var parts = shares
+    .sorted_by(((to, share)) => (-(whole * share % 10_000), Int(to)))
+    .map(((to, share)) => (to, whole * share / 10_000))
+  for i in 0..whole - parts.sum(each => each.1) { parts[i].1 += 1 }
+  parts
 }
