@@ -1,79 +1,97 @@
-// Crashes, power failures and disk faults part-way through a correction, for every rule.
+// Crashes, power failures and disk faults part-way through each kind of correction, for every rule.
 import tasks
-import server/scenarios { Reply, checkpoint, power_loss, send_sigterm, set_disk_fault, start, wait }
-import ./corrections { Rule, later_change, own_years }
-import ./scenes { add_change, add_entity, analyst, carried, rebuilds_logged, with_server }
+import server/scenarios { Reply, checkpoint, power_loss, set_disk_fault, start, wait }
+import ./corrections { Call, Case, Correction, Mistake, Outcome, Rule, each_case, query }
+import ./model { Business }
+import ./model_json { read_answer }
+import ./scenes { analyst, rebuilds_logged, with_server }
 
 with scenarios
 
-// Records the change under this rule, and returns its path.
-fn set_up(rule: Rule) -> Text {
-  for (id, years) in own_years { add_entity(id, years) }
-  _ = add_change(later_change())
-  "/changes/{add_change(rule.change())}"
+fn outcome(reply: Reply) -> Outcome {
+  Outcome { status: if reply.end is :status(status) { status } else { none }, body: reply.body }
 }
 
-// Returns the change's stored rule, having checked that all of the experience is that rule's.
-fn checked_rule(path: Str) -> Rule {
-  rule = Rule.from_name(analyst().get(path).text_at("rule")) else panic("it's one of the rules")
-  expect own_years.map(((id, _)) => carried(id, "2024-01-01")) == rule.expected()
-  rule
-}
+fn send(call: Call) -> Outcome { outcome(analyst().call(call.method, call.path, call.body)) }
 
-fn correct(path: Str, rule: Rule) -> Reply {
-  analyst().with_header("idempotency-key", "correction").put(path, rule.change())
+// Sends the correction, and returns its status if it gets one.
+fn attempt(correction: Correction) -> Int? {
+  Call { method, path, body } = correction.call
+  outcome(analyst().with_header("idempotency-key", "correction").call(method, path, body)).status
 }
 
 // This is run with a crash, a power failure, a full disk or a failed sync at each write in turn.
-test "whatever fails, a correction is made whole or not at all, and kept if it's acknowledged" {
-  set_time_limit(5m)
-  rule = each(Rule.all)
+fn correct_under_faults(mistake: Mistake) {
+  case = Case { rule: each(Rule.all), mistake }
   with_server(() => {
-    path = set_up(rule.mistaken())
+    correction = case.set_up(send)
     since = checkpoint()
-    reply = simulate(() => correct(path, rule))
-    stored = checked_rule(path)
-    expect stored == rule or (stored == rule.mistaken() and reply.end is not :status(200))
+    status = simulate(() => attempt(correction))
+    expect correction.is_wholly_made(send) or status != correction.done
 
     // An analyst who got no answer tries again.
-    expect correct(path, rule).status() == 200
+    expect attempt(correction) == correction.done
     power_loss()
     start([])
-    expect checked_rule(path) == rule
+    expect correction.is_wholly_made(send)
 
     // A restart would mend a half-built ledger, but should never have found one.
     expect not rebuilds_logged(since).any(line => line.contains("cause=startup"))
   })
 }
 
+test "whatever fails, a new rule is all or nothing, and is kept if it's acknowledged" {
+  set_time_limit(5m)
+  correct_under_faults(:wrong_rule)
+}
+
+test "whatever fails, a move past another change is all or nothing, and is kept if acknowledged" {
+  set_time_limit(5m)
+  correct_under_faults(:wrong_date)
+}
+
+test "whatever fails, a withdrawal is all or nothing, and is kept if it's acknowledged" {
+  set_time_limit(5m)
+  correct_under_faults(:never_happened)
+}
+
+test "whatever fails, a late report is all or nothing, and is kept if it's acknowledged" {
+  set_time_limit(5m)
+  correct_under_faults(:unreported_year)
+}
+
 test "a power failure while a correction is being synced leaves it whole or undone" {
-  rule = each(Rule.all)
+  case = each_case()
   with_server(() => {
-    path = set_up(rule.mistaken())
+    correction = case.set_up(send)
+    since = checkpoint()
     set_disk_fault(:slow(2s))
-    (reply, _) = tasks.all(
-      () => correct(path, rule),
+    (status, _) = tasks.all(
+      () => attempt(correction),
       () => {
         wait(1s)
         power_loss()
       },
     )
-    expect reply.end is not :status(_)
+    expect status is none
     set_disk_fault(:ok)
     start([])
-    expect [rule, rule.mistaken()].has(checked_rule(path))
+    _ = correction.is_wholly_made(send)
+    expect not rebuilds_logged(since).any(line => line.contains("cause=startup"))
   })
 }
 
 test "a query during a correction sees the old experience or the new" {
-  rule = each(Rule.all)
+  case = each_case()
   with_server(() => {
-    path = set_up(rule.mistaken())
-    (reply, seen) = simulate(only: [], () => {
-      tasks.all(() => correct(path, rule), () => carried("z", "2024-01-01"))
+    correction = case.set_up(send)
+    (status, seen) = simulate(only: [], () => {
+      tasks.all(() => attempt(correction), () => send(query(:e, :early_2023)))
     })
 
-    expect reply.status() == 200
-    expect seen == rule.expected().last() or seen == rule.mistaken().expected().last()
+    expect status == correction.done
+    expect [correction.before, correction.after].any(records => {
+      read_answer(seen.body) == records.answers(:early_2023)[Int(Business.e)]
+    })
   })
 }

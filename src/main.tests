@@ -1,14 +1,10 @@
 // Tests of the whole server. Most of this runs random work on both it and a plain model.
-import json { Json }
 import random { Rng }
 import server/scenarios { anonymous, checkpoint, kill, served_routes, start }
-import ./experience { Dollars, YearView }
+import ./experience { Dollars }
 import ./model { Business, Day, Deal, Model, Recorded, Year }
-import ./ownership
-import ./scenes {
-  acquisition, add_entity, analyst, experience_of, merger, new_start, partial_sale, rebuilds_logged,
-  report, with_server,
-}
+import ./model_json { body_of, read_answer }
+import ./scenes { add_entity, analyst, experience_of, rebuilds_logged, report, with_server }
 
 with scenarios
 
@@ -40,19 +36,6 @@ fn random_deal(edit rng: Rng) -> Deal {
     3 => :new_start(names[0], names[1])
     4 => :partial_sale(names[0], random_shares(edit rng, names[1..1 + count]))
     else => :partial_sale(pick(edit rng, names[..count]), random_shares(edit rng, names[..count]))
-  }
-}
-
-fn body_of(day: Day, deal: Deal) -> Text {
-  match deal {
-    :acquisition(from, to) => acquisition(day.text, from.name, to.name)
-    :new_start(from, to) => new_start(day.text, from.name, to.name)
-    :merger(from, to) => merger(day.text, from.map(each => Text(each.name)), to.name)
-    :partial_sale(from, shares) => partial_sale(
-      day.text,
-      from.name,
-      shares.map(((to, share)) => (Text(to.name), ownership.Percent.units(share))),
-    )
   }
 }
 
@@ -101,50 +84,9 @@ fn correct(edit model: Model, at: Int, change: Recorded) {
   expect reply.status() == try_edit(edit model, 200, it => it.changes[at] = change)
 }
 
-// A figure's year, and 0 for payroll or 1 for losses.
-const all_figures: [(Year, Int)] = [
-  (2020, 0),
-  (2020, 1),
-  (2021, 0),
-  (2021, 1),
-  (2022, 0),
-  (2022, 1),
-]
-
-// Reads each of `all_figures` from a reply's list of years, which can have no other years.
-fn cents_in(years: [YearView]) -> List<Int> {
-  expect years.all(row => 2020 <= row.year <= 2022)
-  all_figures.map(((year, figure)) => {
-    row = years.first_where(each => each.year == year) else return 0
-    if figure == 0 { row.payroll.units } else { row.losses.units }
-  })
-}
-
-data Answer is Json { carried: List<YearView>, inherited: List<Inheritance> }
-
-data Inheritance {
-  change: Text,
-  date: Text,
-  rule: Text,
-  predecessors: List<Text>,
-  years: List<YearView>,
-}
-
 fn expect_same_experience(model: Model, as_of: Day) {
-  traces = all_figures.map(((year, figure)) => model.follow(as_of, year, figure))
-  for business in Business.all {
-    answer = json.decode<Answer>(experience_of(business.name, as_of.text).body)
-    expect cents_in(answer.carried) == traces.map(each => each.carried[Int(business)])
-
-    changes = model.successions(business, as_of)
-    expect answer.inherited.map(item => item.change) == changes.map(change => change.id)
-    for at, change in changes {
-      item = answer.inherited[at]
-      expect item.date == change.day.text and item.rule == change.deal.rule()
-      expect item.predecessors == change.deal.sides().0.map(from => Text(from.name)).sorted()
-      expect cents_in(item.years)
-        == traces.map(each => each.inherited.get((change.id, business)) else 0)
-    }
+  for at, expected in model.answers(as_of) {
+    expect read_answer(experience_of(Business.all[at].name, as_of.text).body) == expected
   }
 }
 

@@ -35,7 +35,7 @@ pub fn Deal.rule(self) -> Text {
 }
 
 // Its predecessors, and then its successors.
-pub fn Deal.sides(self) -> (List<Business>, List<Business>) {
+fn Deal.sides(self) -> (List<Business>, List<Business>) {
   match self {
     :acquisition(from, to) | :new_start(from, to) => ([from], [to])
     :merger(from, to) => (from, [to])
@@ -69,18 +69,51 @@ pub fn Model.is_consistent(self) -> Bool {
   true
 }
 
-// Where one figure has gone. `carried` has an amount for each business, and `inherited` has what
-// each change, by its id, gave each successor.
-pub data Trace { carried: List<Int>, inherited: Map<(Text, Business), Int> = Map() }
+// A figure's year, and 0 for payroll or 1 for losses.
+pub const all_figures: [(Year, Int)] = [
+  (2020, 0),
+  (2020, 1),
+  (2021, 0),
+  (2021, 1),
+  (2022, 0),
+  (2022, 1),
+]
 
-// The changes that a business had inherited by, as of a day.
-pub fn Model.successions(self, business: Business, as_of: Day) -> List<Recorded> {
-  @in_order()
-    .filter(change => Int(change.day) <= Int(as_of) and change.deal.sides().1.has(business))
+// One business's experience. Each list of cents has an amount for each of `all_figures`.
+pub data Answer { carried: List<Int>, inherited: List<Inheritance> }
+
+pub data Inheritance {
+  change: Text,
+  date: Text,
+  rule: Text,
+  predecessors: List<Text>,
+  cents: List<Int>,
 }
 
+// Every business's experience as of a day.
+pub fn Model.answers(self, as_of: Day) -> List<Answer> {
+  traces = all_figures.map(((year, figure)) => @follow(as_of, year, figure))
+  changes = @in_order().filter(change => Int(change.day) <= Int(as_of))
+  Business.all.map(business => Answer {
+    carried: traces.map(each => each.carried[Int(business)]),
+    inherited: changes
+      .filter(change => change.deal.sides().1.has(business))
+      .map(change => Inheritance {
+        change: change.id,
+        date: change.day.text,
+        rule: change.deal.rule(),
+        predecessors: change.deal.sides().0.map(from => Text(from.name)).sorted(),
+        cents: traces.map(each => each.inherited.get((change.id, business)) else 0),
+      }),
+  })
+}
+
+// Where one figure has gone. `carried` has an amount for each business, and `inherited` has what
+// each change, by its id, gave each successor.
+data Trace { carried: List<Int>, inherited: Map<(Text, Business), Int> = Map() }
+
 // Follows the payroll (figure 0) or losses (figure 1) of one year, up to a day.
-pub fn Model.follow(self, as_of: Day, year: Year, figure: Int) -> Trace {
+fn Model.follow(self, as_of: Day, year: Year, figure: Int) -> Trace {
   var held = List.filled(Business.all.size, 0), inherited = Map<(Text, Business), Int>()
   if year > as_of.year { return Trace { carried: held } }
   for (business, own_year), figures in @own {

@@ -27,11 +27,9 @@ pub fn report(id: Str, year: Int, payroll: Str, losses: Str) -> Reply {
 
 pub fn figures(payroll: Str, losses: Str) -> Text { "\{\"payroll\":{payroll},\"losses\":{losses}}" }
 
-pub fn years_at(reply: Reply, path: Str) -> Text { short_years(reply.json_at(path)) }
-
 // Shortens a JSON list of years to the form "2022 100.00 5.00, 2023 120.00 0.00".
-pub fn short_years(list: Str) -> Text {
-  years = json.decode<List<YearView>>(list)
+pub fn years_at(reply: Reply, path: Str) -> Text {
+  years = json.decode<List<YearView>>(reply.json_at(path))
   years.map(row => "{row.year} {row.payroll} {row.losses}").join(", ")
 }
 

@@ -1,12 +1,11 @@
 // Sends the real `main` a SIGTERM part-way through a correction, restarts it and queries it.
 import fake_net
-import json
 import system { FakeDisk, FakeEnv, FakeLog }
 import tasks
 import server/fakes { FakeSignal }
-import ./corrections { Rule, later_change, own_years }
+import ./corrections { Call, Case, Outcome, each_case }
 import ./main
-import ./scenes { figures, short_years, token }
+import ./scenes { token }
 
 fn environment() -> FakeEnv {
   FakeEnv { vars: Map.of_pairs([("ANALYST_TOKENS", "ann:{token}"), ("PORT", "8090")]) }
@@ -17,13 +16,12 @@ with fake_net,
   Log = FakeLog.new(),
   Fs, Disk, FileInfo, FileControl = FakeDisk.new()
 
-data Answer { status: Int?, body: Text }
-
-fn send(method: Str, path: Str, body: Str = "") -> Answer {
+fn send(call: Call) -> Outcome {
+  Call { method, path, body } = call
   head = "{method} {path} HTTP/1.1\r\nhost: localhost\r\nauthorization: Bearer {token}\r\n"
     + "content-type: application/json\r\ncontent-length: {body.size}\r\nconnection: close\r\n\r\n"
   (reply, _) = fakes.send_request(8090, head + body, false, 0)
-  Answer { status: reply.words().get(1)?.to_int(), body: reply.cut_text("\r\n\r\n").1 else "" }
+  Outcome { status: reply.words().get(1)?.to_int(), body: reply.cut_text("\r\n\r\n").1 else "" }
 }
 
 // A disk whose syncs are slow from a given time on, which holds a correction open.
@@ -80,60 +78,33 @@ fn run_until<T: Owned>(signal_at: Duration, client: concurrent fn() -> T) -> T {
   }
 }
 
-// Records the change under this rule, and returns its path.
-fn set_up(rule: Rule) -> Text {
-  for (id, years) in own_years {
-    expect send("PUT", "/entities/{id}", `{"name":"A business"}`).status == 201
-    for (year, payroll, losses) in years {
-      expect send("PUT", "/entities/{id}/years/{year}", figures(payroll, losses)).status == 200
-    }
-  }
-
-  expect send("POST", "/changes", later_change()).status == 201
-  "/changes/{json.parse(send("POST", "/changes", rule.change()).body).at("id").text()}"
-}
-
-// Returns the change's stored rule, having checked that all of the experience is that rule's.
-fn checked_rule(path: Str) -> Rule {
-  name = json.parse(send("GET", path).body).at("rule").text()
-  rule = Rule.from_name(name) else panic("it's one of the rules")
-  carried = own_years.map(((id, _)) => {
-    answer = send("GET", "/entities/{id}/experience?as_of=2024-01-01")
-    short_years(json.parse(answer.body).at("carried").json())
-  })
-
-  expect carried == rule.expected()
-  rule
-}
-
-// Corrects the change to this rule on a disk whose syncs take this long, sends SIGTERM a second
-// into that, and restarts. Returns the correction's status, and the rule that's then in force.
-fn interrupt_correction(rule: Rule, sync_time: Duration) -> (Int?, Rule) {
+// Sends the correction on a disk whose syncs take this long, sends SIGTERM a second into that, and
+// restarts. Returns whether the correction was acknowledged, and whether it's then in force.
+fn interrupt_correction(case: Case, sync_time: Duration) -> (Bool, Bool) {
   began = Clock.monotonic()
   signal_at = 10s
   sent_at = began + signal_at - 1s
-  (path, answer) = with Disk = SlowDisk { from: sent_at, delay: sync_time } {
+  (correction, answer) = with Disk = SlowDisk { from: sent_at, delay: sync_time } {
     run_until(signal_at, () => {
-      path = set_up(rule.mistaken())
+      correction = case.set_up(call => send(call))
       _ = tasks.sleep(sent_at - Clock.monotonic())
-      answer = send("PUT", path, rule.change())
+      answer = send(correction.call)
       expect Clock.monotonic() > began + signal_at  // The signal did come mid-correction.
-      (path, answer)
+      (correction, answer)
     })
   }
 
-  stored = run_until(Clock.monotonic() - began + 10s, () => checked_rule(path))
+  is_made =
+    run_until(Clock.monotonic() - began + 10s, () => correction.is_wholly_made(call => send(call)))
   expect not Log.lines.any(line => line.contains("cause=startup"))
-  (answer.status, stored)
+  (answer.status == correction.done, is_made)
 }
 
 test "a correction that's under way at SIGTERM is finished, acknowledged and kept" {
-  rule = each(Rule.all)
-  expect interrupt_correction(rule, 2s) == (200, rule)
+  expect interrupt_correction(each_case(), 2s) == (true, true)
 }
 
 test "a correction that outlasts the shutdown isn't acknowledged, and is whole or undone" {
-  rule = each(Rule.all)
-  (status, stored) = interrupt_correction(rule, 60s)
-  expect status != 200 and [rule, rule.mistaken()].has(stored)
+  (is_acknowledged, _) = interrupt_correction(each_case(), 60s)
+  expect not is_acknowledged
 }

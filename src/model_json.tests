@@ -1,0 +1,43 @@
+// Writes the model's changes as requests, and reads the server's replies as the model's answers.
+import json { Json }
+import ./experience { YearView }
+import ./model { Answer, Day, Deal, Inheritance, all_figures }
+import ./ownership
+import ./scenes { acquisition, merger, new_start, partial_sale }
+
+pub fn body_of(day: Day, deal: Deal) -> Text {
+  match deal {
+    :acquisition(from, to) => acquisition(day.text, from.name, to.name)
+    :new_start(from, to) => new_start(day.text, from.name, to.name)
+    :merger(from, to) => merger(day.text, from.map(each => Text(each.name)), to.name)
+    :partial_sale(from, shares) => partial_sale(
+      day.text,
+      from.name,
+      shares.map(((to, share)) => (Text(to.name), ownership.Percent.units(share))),
+    )
+  }
+}
+
+data Body is Json { carried: List<YearView>, inherited: List<Item> }
+
+data Item { change: Text, date: Text, rule: Text, predecessors: List<Text>, years: List<YearView> }
+
+pub fn read_answer(body: Str) -> Answer {
+  Body { carried, inherited } = json.decode<Body>(body)
+  Answer {
+    carried: cents_in(carried),
+    inherited: inherited.map(item => {
+      Item { change, date, rule, predecessors, years } = item
+      Inheritance { change, date, rule, predecessors, cents: cents_in(years) }
+    }),
+  }
+}
+
+// Reads each of `all_figures` from a reply's list of years, which can have no other years.
+fn cents_in(years: [YearView]) -> List<Int> {
+  expect years.all(row => 2020 <= row.year <= 2022)
+  all_figures.map(((year, figure)) => {
+    row = years.first_where(each => each.year == year) else return 0
+    if figure == 0 { row.payroll.units } else { row.losses.units }
+  })
+}
