@@ -4,6 +4,7 @@ import json { Json }
 import time { Date }
 import server/http { Request, SignedIn }
 import server/verbs { Verbs }
+import ./carried
 import ./experience { YearView }
 import ./ledger
 import ./ownership { EntityId, Terms }
@@ -34,8 +35,8 @@ fn show(_: SignedIn<Text>, request: Request, id: EntityId, query: AsOf) -> Exper
   as_of = query.as_of else time.date(Clock.now())
   database.read(request, state => {
     if not state.entities.has(id) { fail error.not_found() }
-    carried = experience.view(ledger.carried_on(state, id, as_of))
-    ExperienceView { entity: id, as_of, carried, inherited: inheritances(state, id, as_of) }
+    years = experience.view(carried.on_date(state, id, as_of))
+    ExperienceView { entity: id, as_of, carried: years, inherited: inheritances(state, id, as_of) }
   })
 }
 

@@ -2,43 +2,14 @@
 // order. After an edit it replays just the changes whose input may be different.
 import sorted { SortedSet }
 import time { Date }
+import ./carried
 import ./experience { Experience, Year }
-import ./ownership { Change, EntityId, Holdings, began_before }
+import ./ownership { Change, EntityId, Holdings }
 import ./state { ChangeId, Entry, State }
+import ./timeline
 
 // Where a change comes in the order that changes take effect.
 type Position = (Date, ChangeId)
-
-// What an entity carries on a date, once that day's changes have taken effect.
-pub fn carried_on(state: State, entity: EntityId, date: Date) -> Experience {
-  latest = state.ledger.all().under(entity).through((entity, date)).reversed().limit(1).to_list()
-  with_own_years(state, entity, latest, year => year <= date.year)
-}
-
-// What an entity carries just before a change.
-fn carried_into(state: State, entity: EntityId, position: Position) -> Experience {
-  (date, id) = position
-  latest = state.ledger.all().under(entity).before((entity, date, id)).reversed().limit(1).to_list()
-  with_own_years(state, entity, latest, year => began_before(year, date))
-}
-
-// Returns what the entity's latest entry left it with, if it has one, plus its own years that have
-// begun since then. Its earlier years are in that entry already, or have been passed on.
-fn with_own_years(
-  state: State,
-  entity: EntityId,
-  latest: [((EntityId, Date, ChangeId), Entry)],
-  has_begun: fn(Year) -> Bool,
-) -> Experience {
-  var carried = state.entities.get(entity)?.own else panic("the entity is registered")
-  carried.retain((year, _) => has_begun(year))
-  if latest.first() is some(((_, date, _), entry)) {
-    carried.retain((year, _) => not began_before(year, date))
-    experience.add(edit carried, entry.carried)
-  }
-
-  carried
-}
 
 // Replays every change. Like the other rebuilds, it returns the entities whose entries it altered.
 pub fn rebuild_all(edit state: State) -> Set<EntityId> {
@@ -88,12 +59,16 @@ fn rebuild(edit state: State, stale: [Position]) -> Set<EntityId> {
 fn replay(edit state: State, id: ChangeId) -> List<EntityId> {
   Change { date, terms } = change_by_id(state, id)
   parties = terms.parties().keys()
-  var carried: Holdings = Map.of(parties, party => (party, carried_into(state, party, (date, id))))
-  var inherited = terms.transfer(edit carried), altered = List<EntityId>()
+  var held: Holdings = Map.of(parties, party => {
+    key = (party, date, id)
+    (party, carried.into_change(state, key, timeline.around_change(state.ledger, key).previous))
+  })
+
+  var inherited = terms.transfer(edit held), altered = List<EntityId>()
   for party in parties {
     entry = Entry {
       inherited: inherited.swap_remove(party),
-      carried: carried.swap_remove(party) else Experience(),
+      carried: held.swap_remove(party) else Experience(),
     }
 
     if state.ledger.get((party, date, id)) == entry { continue }
