@@ -19,17 +19,22 @@ pub fn on_date(state: State, entity: EntityId, date: Date) -> Experience {
   }
 
   latest = timeline.around_day(state.ledger, entity, date).previous
-  with_own_years(state, entity, latest, year => year <= date.year)
+  with_own_years(state.entities, state.ledger, entity, latest, year => year <= date.year)
 }
 
 // What an entity carries just before a change, given its previous entry.
-pub fn into_change(state: State, key: EntryKey, previous: EntryKey?) -> Experience {
-  proved require previous == previous_entry(state.ledger, key)
+pub fn into_change(
+  entities: Entities,
+  ledger: Ledger,
+  key: EntryKey,
+  previous: EntryKey?,
+) -> Experience {
+  proved require previous == previous_entry(ledger, key)
   claim every year: Year, measure: Measure {
-    cents(result, year, measure) == cents_into(state.entities, state.ledger, key, year, measure)
+    cents(result, year, measure) == cents_into(entities, ledger, key, year, measure)
   }
 
-  with_own_years(state, key.0, previous, year => began_before(year, key.1))
+  with_own_years(entities, ledger, key.0, previous, year => began_before(year, key.1))
 }
 
 pub spec fn cents_into(
@@ -103,7 +108,8 @@ pub spec fn is_within(key: EntryKey?, year: Year) -> Bool {
 }
 
 fn with_own_years(
-  state: State,
+  entities: Entities,
+  ledger: Ledger,
   entity: EntityId,
   latest: EntryKey?,
   has_begun: fn(Year) -> Bool,
@@ -111,14 +117,14 @@ fn with_own_years(
   claim every year: Year, measure: Measure {
     spec is_counted = has_begun(year) and not is_within(latest, year)
     cents(result, year, measure)
-      == left_by(state.ledger, latest, year, measure)
-        + if is_counted { own_cents(state.entities, entity, year, measure) } else { 0 }
+      == left_by(ledger, latest, year, measure)
+        + if is_counted { own_cents(entities, entity, year, measure) } else { 0 }
   }
 
-  var carried = state.entities.get(entity)?.own else panic("the entity is registered")
+  var carried = entities.get(entity)?.own else panic("the entity is registered")
   carried.retain((year, _) => has_begun(year))
   if latest is some(key) {
-    entry = state.ledger.get(key) else panic("the key is that of an entry")
+    entry = ledger.get(key) else panic("the key is that of an entry")
     carried.retain((year, _) => not began_before(year, key.1))
     experience.add(edit carried, entry.carried)
   }

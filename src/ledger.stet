@@ -2,87 +2,119 @@
 // order. After an edit it replays just the changes whose input may be different.
 import sorted { SortedSet }
 import time { Date }
-import ./carried
+import ./carried { Entities }
 import ./experience { Experience, Year }
 import ./ownership { Change, EntityId, Holdings }
 import ./state { ChangeId, Entry, State }
-import ./timeline
+import ./timeline { EntryKey, Ledger }
 
-// Where a change comes in the order that changes take effect.
-type Position = (Date, ChangeId)
+// The changes that have yet to be replayed, in the order that they take effect.
+type Pending = SortedSet<(Date, ChangeId)>
 
-// Replays every change. Like the other rebuilds, it returns the entities whose entries it altered.
+// Replays every change, and removes any entry that no change accounts for. Like the other rebuilds,
+// it returns the entities whose entries it altered.
 pub fn rebuild_all(edit state: State) -> Set<EntityId> {
-  var altered = Set<EntityId>()
-  for id in state.changes.all_by(it => it.order).keys() { altered.extend(replay(edit state, id)) }
-  altered
+  var pending = Pending()
+  for id in state.changes.all().keys() { _ = pending.add((state.date_of(id), id)) }
+  strays = state.ledger.all().keys().filter(key => not is_accounted_for(state, key))
+  rebuild(edit state, strays, pending)
+}
+
+fn is_accounted_for(state: State, key: EntryKey) -> Bool {
+  (entity, date, id) = key
+  state.changes.read(id, change => change.date == date and change.terms.involves(entity)) else false
 }
 
 // Call this once a change has been recorded, corrected or withdrawn. `replaced` is the version that
 // was stored until then.
 pub fn rebuild_from_change(edit state: State, id: ChangeId, replaced: Change?) -> Set<EntityId> {
-  var stale = List<Position>(), former_parties = Set<EntityId>()
+  var pending = Pending(), outdated = List<EntryKey>()
+  if state.changes.get(id) is some(change) { _ = pending.add((change.date, id)) }
   if replaced is some(Change { date, terms }) {
-    former_parties = terms.parties()
-    for party in former_parties {
-      state.ledger.remove((party, date, id))
-      if next_change(state, party, (date, id)) is some(next) { stale.push(next) }
-    }
+    for party in terms.parties() { outdated.push((party, date, id)) }
   }
 
-  if state.changes.get(id) is some(change) { stale.push((change.date, id)) }
-  former_parties.union(rebuild(edit state, stale))
+  rebuild(edit state, outdated, pending)
 }
 
 // Call this once one of an entity's own years has been reported, replaced or removed.
 pub fn rebuild_from_year(edit state: State, entity: EntityId, year: Year) -> Set<EntityId> {
+  var pending = Pending()
   first_day = Date { year, month: 1, day: 1 }
-  later = state.changes.all_by(it => it.party).under(entity).after((entity, first_day))
-  rebuild(edit state, later.limit(1).keys().map(next => (state.date_of(next), next)))
+  schedule(edit pending, timeline.around_day(state.ledger, entity, first_day).next)
+  rebuild(edit state, [], pending)
 }
 
-// Replays these changes. Wherever that alters a party's entry, its next change is replayed too. The
-// earliest always goes first, so none is replayed twice.
-fn rebuild(edit state: State, stale: [Position]) -> Set<EntityId> {
-  var pending = SortedSet.of(stale), altered = Set<EntityId>()
-  while pending.pop_first() is some(position) {
-    for entity in replay(edit state, position.1) {
-      altered.add(entity)
-      if next_change(state, entity, position) is some(next) { _ = pending.add(next) }
-    }
+// Removes the outdated entries, and replays the pending changes. Wherever that alters a party's
+// entry, its next change is replayed too. The earliest always goes first, so none is replayed
+// twice.
+fn rebuild(edit state: State, outdated: [EntryKey], take pending: Pending) -> Set<EntityId> {
+  var altered = Set<EntityId>()
+  for key in outdated {
+    schedule(edit pending, timeline.around_change(state.ledger, key).next)
+    state.ledger.remove(key)
+    altered.add(key.0)
+  }
+
+  while pending.pop_first() is some((date, id)) {
+    // An entry that was scheduled may have turned out to be outdated itself.
+    change = state.changes.get(id) else continue
+    if change.date != date { continue }
+    write(
+      edit state.ledger,
+      replay(state.entities, state.ledger, id, change),
+      edit pending,
+      edit altered,
+    )
   }
 
   altered
 }
 
-// Writes a change's entries, and returns the parties whose entries are new or different.
-fn replay(edit state: State, id: ChangeId) -> List<EntityId> {
-  Change { date, terms } = change_by_id(state, id)
-  parties = terms.parties().keys()
-  var held: Holdings = Map.of(parties, party => {
-    key = (party, date, id)
-    (party, carried.into_change(state, key, timeline.around_change(state.ledger, key).previous))
-  })
+fn schedule(edit pending: Pending, entry: EntryKey?) {
+  if entry is some((_, date, id)) { _ = pending.add((date, id)) }
+}
 
-  var inherited = terms.transfer(edit held), altered = List<EntityId>()
+// An entry as it should be, and the same entity's next one, which depends on it.
+data Update { key: EntryKey, entry: Entry, next: EntryKey? }
+
+// Works out a change's entries from what its parties carry into it.
+fn replay(entities: Entities, ledger: Ledger, id: ChangeId, change: Change) -> List<Update> {
+  parties = change.terms.parties().keys()
+  var held = Holdings(), nexts = List<EntryKey?>()
   for party in parties {
+    key = (party, change.date, id)
+    neighbors = timeline.around_change(ledger, key)
+    held[party] = carried.into_change(entities, ledger, key, neighbors.previous)
+    nexts.push(neighbors.next)
+  }
+
+  var inherited = change.terms.transfer(edit held), updates = List<Update>()
+  for at, party in parties {
     entry = Entry {
       inherited: inherited.swap_remove(party),
       carried: held.swap_remove(party) else Experience(),
     }
 
-    if state.ledger.get((party, date, id)) == entry { continue }
-    state.ledger.put((party, date, id), entry)
-    altered.push(party)
+    updates.push(Update { key: (party, change.date, id), entry, next: nexts[at] })
   }
 
-  altered
+  updates
 }
 
-fn next_change(state: State, entity: EntityId, position: Position) -> Position? {
-  (date, id) = position
-  later = state.changes.all_by(it => it.party).under(entity).after((entity, date, id))
-  later.limit(1).keys().map(next => (state.date_of(next), next)).first()
+// Saves the entries that are new or different, and schedules the changes that depend on those.
+fn write(
+  edit ledger: Ledger,
+  take updates: List<Update>,
+  edit pending: Pending,
+  edit altered: Set<EntityId>,
+) {
+  for update in take updates {
+    if ledger.get(update.key) == update.entry { continue }
+    schedule(edit pending, update.next)
+    altered.add(update.key.0)
+    ledger.put(update.key, update.entry)
+  }
 }
 
 pub fn change_by_id(state: State, id: ChangeId) -> Change {

@@ -62,6 +62,16 @@ pub fn Terms.successors(self) -> Set<EntityId> {
 
 pub fn Terms.parties(self) -> Set<EntityId> { @predecessors().union(@successors()) }
 
+// Whether it's one of the parties. This is quick however many they are.
+pub fn Terms.involves(self, entity: EntityId) -> Bool {
+  match self {
+    :acquisition(handover) | :new_start(handover) =>
+      entity == handover.predecessor or entity == handover.successor
+    :merger(merger) => merger.predecessors.has(entity) or entity == merger.successor
+    :partial_sale(sale) => entity == sale.predecessor or sale.shares.has(entity)
+  }
+}
+
 // The predecessors that don't stay in business.
 pub fn Terms.ended(self) -> Set<EntityId> { @predecessors().difference(@successors()) }
 

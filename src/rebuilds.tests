@@ -1,8 +1,8 @@
 import server/scenarios { checkpoint, kill, set_disk_fault, start }
 import ./main
 import ./scenes {
-  acquisition, add_change, add_entity, analyst, carried, token, rebuilds_logged, report,
-  with_server,
+  acquisition, add_change, add_entity, analyst, carried, experience_of, token, rebuilds_logged,
+  report, with_server,
 }
 
 with scenarios
@@ -61,22 +61,28 @@ test "a correction and a withdrawal log the entities that lose experience too" {
   })
 }
 
-// With DAMAGE set, this first saves a ledger in which nobody carries anything, as a faulty build
-// might.
+// With DAMAGE set, this first saves a wrong ledger, as a faulty build might.
 fn main_after_damage() -> u8 {
-  if Env.get("DAMAGE") is not none {
-    empty_the_entries() catch _ { return 1 }
+  if Env.get("DAMAGE") is some(kind) {
+    damage(kind) catch _ { return 1 }
   }
 
   main.main()
 }
 
-fn empty_the_entries() {
+fn damage(kind: Str) {
   with saved_state.Store = database.open() {
     database.change(
       rules.no_caller(),
-      (state, _) => for key in state.ledger.all().keys() {
-        _ = state.ledger.update(key, entry => entry.carried.clear())
+      (state, _) => for (key, entry) in state.ledger.all().to_list() {
+        (entity, date, id) = key
+        match kind {
+          "emptied" => _ = state.ledger.update(key, wrong => wrong.carried.clear())
+          "missing" => state.ledger.remove(key)
+          "no_such_change" => state.ledger.put((entity, date, "withdrawn"), entry)
+          "other_date" => state.ledger.put((entity, date.with_day(2), id), entry)
+          else => if entity == "b" { state.ledger.put(("x", date, id), entry) }
+        }
       },
     )
 
@@ -85,14 +91,25 @@ fn empty_the_entries() {
 }
 
 test "a restart rebuilds a wrong ledger from the stored changes" {
+  (kind, mended) = each(
+    ("emptied", "b c"),
+    ("missing", "a b c"),
+    ("no_such_change", "a b c"),
+    ("other_date", "a b c"),
+    ("no_party", "x"),
+  )
+
   scenarios.run(main_after_damage, settings: ["ANALYST_TOKENS=ann:{token}"], () => {
-    for id in ["a", "b", "c"] { add_entity(id, [(2020, "10", "1")]) }
+    ids = ["a", "b", "c", "x"]
+    for id in ids { add_entity(id, [(2020, "10", "1")]) }
     _ = add_change(acquisition("2024-01-01", "b", "c"))
     _ = add_change(acquisition("2022-01-01", "a", "b"))
+    before = ids.map(id => experience_of(id, "2025-01-01").body)
     kill()
     since = checkpoint()
-    start(["DAMAGE=1"])
+    start(["DAMAGE={kind}"])
     expect carried("c", "2024-01-01") == "2020 30.00 3.00"
-    expect rebuilds_logged(since) == ["entity=b cause=startup", "entity=c cause=startup"]
+    expect ids.map(id => experience_of(id, "2025-01-01").body) == before
+    expect rebuilds_logged(since) == mended.words().map(id => "entity={id} cause=startup")
   })
 }
