@@ -121,7 +121,8 @@ fn with_own_years(
         + if is_counted { own_cents(entities, entity, year, measure) } else { 0 }
   }
 
-  var carried = entities.get(entity)?.own else panic("the entity is registered")
+  // A rebuild comes before `State.rules`, which is what refuses an entity that isn't registered.
+  var carried = entities.get(entity)?.own else Experience()
   carried.retain((year, _) => has_begun(year))
   if latest is some(key) {
     entry = ledger.get(key) else panic("the key is that of an entry")

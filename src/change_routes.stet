@@ -7,7 +7,6 @@ import server/http { Request, Response, SignedIn }
 import server/verbs { Verbs }
 import ./ownership { Change, Terms }
 import ./paging { PageQuery }
-import ./rebuilds
 import ./refusals
 import ./state { database }
 
@@ -48,28 +47,25 @@ fn record(caller: SignedIn<Text>, request: Request, body: ChangeBody) -> Respons
     id = tx.new_id()
     state.changes.insert(id, change)
     for entity in change.terms.parties() { refusals.check(state, entity) }
-    rebuilds.after_recording(edit state, edit tx, id)
     http.json_of(201, view(id, change))
   })
 }
 
 fn correct(caller: SignedIn<Text>, request: Request, id: Str, body: ChangeBody) -> Response {
   change = Change { date: body.date, terms: body.terms.value }
-  database.write(request, caller, (state, tx) => {
-    replaced = error.found(state.changes.get(id))
+  database.write(request, caller, (state, _) => {
+    if not state.changes.has(id) { fail error.not_found() }
     state.changes.put(id, change)
     for entity in change.terms.parties() { refusals.check(state, entity) }
-    rebuilds.after_correction(edit state, edit tx, id, replaced)
     http.json_of(200, view(id, change))
   })
 }
 
 // Corrects a change that should never have been recorded. Removing one can't cause a conflict.
 fn withdraw(caller: SignedIn<Text>, request: Request, id: Str) -> Response {
-  database.write(request, caller, (state, tx) => {
-    removed = error.found(state.changes.get(id))
+  database.write(request, caller, (state, _) => {
+    if not state.changes.has(id) { fail error.not_found() }
     state.changes.remove(id)
-    rebuilds.after_withdrawal(edit state, edit tx, id, removed)
     http.empty(204)
   })
 }

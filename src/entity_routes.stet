@@ -6,7 +6,6 @@ import server/verbs { Verbs }
 import ./experience { Amount, Figures, Year, YearView }
 import ./ownership { EntityId }
 import ./paging { PageQuery }
-import ./rebuilds
 import ./refusals
 import ./state { database, Entity, Name }
 
@@ -64,22 +63,20 @@ fn report_year(
   year: Year,
   body: YearBody,
 ) -> Response {
-  database.write(request, caller, (state, tx) => {
+  database.write(request, caller, (state, _) => {
     var entity = error.found(state.entities.get(id))
     entity.own[year] = Figures { payroll: body.payroll, losses: body.losses }
     state.entities.put(id, entity)
     refusals.check(state, id)
-    rebuilds.after_own_year(edit state, edit tx, id, year)
     http.json_of(200, view(id, entity))
   })
 }
 
 fn remove_year(caller: SignedIn<Text>, request: Request, id: EntityId, year: Year) -> Response {
-  database.write(request, caller, (state, tx) => {
+  database.write(request, caller, (state, _) => {
     var entity = error.found(state.entities.get(id))
     _ = error.found(entity.own.swap_remove(year))
     state.entities.put(id, entity)
-    rebuilds.after_own_year(edit state, edit tx, id, year)
     http.empty(204)
   })
 }

@@ -3,7 +3,8 @@
 import sorted { SortedSet }
 import time { Date }
 import ./carried { Entities }
-import ./experience { Experience, Year }
+import ./edits { Edits }
+import ./experience { Experience }
 import ./ownership { Change, EntityId, Holdings }
 import ./state { ChangeId, Entry, State }
 import ./timeline { EntryKey, Ledger }
@@ -25,24 +26,22 @@ fn is_accounted_for(state: State, key: EntryKey) -> Bool {
   state.changes.read(id, change => change.date == date and change.terms.involves(entity)) else false
 }
 
-// Call this once a change has been recorded, corrected or withdrawn. `replaced` is the version that
-// was stored until then.
-pub fn rebuild_from_change(edit state: State, id: ChangeId, replaced: Change?) -> Set<EntityId> {
+// Brings the ledger up to date with the edits that were made to the records since `before`.
+pub fn catch_up(before: State, edit after: State, edits: Edits) -> Set<EntityId> {
   var pending = Pending(), outdated = List<EntryKey>()
-  if state.changes.get(id) is some(change) { _ = pending.add((change.date, id)) }
-  if replaced is some(Change { date, terms }) {
-    for party in terms.parties() { outdated.push((party, date, id)) }
+  for id in edits.changes {
+    if after.changes.has(id) { _ = pending.add((after.date_of(id), id)) }
+    if before.changes.get(id) is some(Change { date, terms }) {
+      for party in terms.parties() { outdated.push((party, date, id)) }
+    }
   }
 
-  rebuild(edit state, outdated, pending)
-}
+  for (entity, year) in edits.years {
+    first_day = Date { year, month: 1, day: 1 }
+    schedule(edit pending, timeline.around_day(after.ledger, entity, first_day).next)
+  }
 
-// Call this once one of an entity's own years has been reported, replaced or removed.
-pub fn rebuild_from_year(edit state: State, entity: EntityId, year: Year) -> Set<EntityId> {
-  var pending = Pending()
-  first_day = Date { year, month: 1, day: 1 }
-  schedule(edit pending, timeline.around_day(state.ledger, entity, first_day).next)
-  rebuild(edit state, [], pending)
+  rebuild(edit after, outdated, pending)
 }
 
 // Removes the outdated entries, and replays the pending changes. Wherever that alters a party's

@@ -3,26 +3,35 @@
 import logging
 import server/rules
 import server/saved_state { Tx }
-import ./experience { Year }
+import ./edits { Edits }
 import ./ledger
-import ./ownership { Change, EntityId }
-import ./state { database, ChangeId, State }
+import ./ownership { EntityId }
+import ./state { database, State }
 
-pub fn after_recording(edit state: State, edit tx: Tx, id: ChangeId) {
-  log(edit tx, ledger.rebuild_from_change(edit state, id, none), "cause=recorded change={id}")
+// The store calls this at the end of every write, so a route only has to edit the records.
+pub fn after_write(before: State, edit after: State, edit tx: Tx) {
+  made = edits.between(before, after)
+  rebuilt = ledger.catch_up(before, edit after, made)
+  if not rebuilt.is_empty() { log(edit tx, rebuilt, cause(before, after, made)) }
 }
 
-pub fn after_correction(edit state: State, edit tx: Tx, id: ChangeId, replaced: Change) {
-  log(edit tx, ledger.rebuild_from_change(edit state, id, replaced), "cause=corrected change={id}")
-}
+// Names the write's first edit, and counts any others.
+fn cause(before: State, after: State, made: Edits) -> LogLine {
+  first: LogLine = if made.changes.first() is some(id) {
+    if not before.changes.has(id) {
+      "cause=recorded change={id}"
+    } else if after.changes.has(id) {
+      "cause=corrected change={id}"
+    } else {
+      "cause=withdrawn change={id}"
+    }
+  } else {
+    (entity, year) = made.years.first() else panic("a rebuild follows an edit")
+    "cause=own_year of={entity} year={year}"
+  }
 
-pub fn after_withdrawal(edit state: State, edit tx: Tx, id: ChangeId, removed: Change) {
-  log(edit tx, ledger.rebuild_from_change(edit state, id, removed), "cause=withdrawn change={id}")
-}
-
-pub fn after_own_year(edit state: State, edit tx: Tx, entity: EntityId, year: Year) {
-  rebuilt = ledger.rebuild_from_year(edit state, entity, year)
-  log(edit tx, rebuilt, "cause=own_year of={entity} year={year}")
+  others = made.changes.size + made.years.size - 1
+  if others == 0 { first } else { "{first} other_edits={others}" }
 }
 
 // Replays every stored change. That should give the ledger that was saved, unless another build
@@ -41,6 +50,6 @@ pub fn at_startup() {
 }
 
 // A transaction may run twice or be refused, so these lines wait until it has been saved.
-fn log(edit tx: Tx, rebuilt: Set<EntityId>, cause: LogLine) {
-  for entity in rebuilt { tx.log_after_commit("info: rebuilt entity={entity} {cause}") }
+fn log(edit tx: Tx, rebuilt: Set<EntityId>, why: LogLine) {
+  for entity in rebuilt { tx.log_after_commit("info: rebuilt entity={entity} {why}") }
 }

@@ -1,4 +1,6 @@
+import time { Date }
 import server/scenarios { checkpoint, kill, set_disk_fault, start }
+import ./experience { Figures }
 import ./main
 import ./scenes {
   acquisition, add_change, add_entity, analyst, carried, experience_of, token, rebuilds_logged,
@@ -111,5 +113,51 @@ test "a restart rebuilds a wrong ledger from the stored changes" {
     expect carried("c", "2024-01-01") == "2020 30.00 3.00"
     expect ids.map(id => experience_of(id, "2025-01-01").body) == before
     expect rebuilds_logged(since) == mended.words().map(id => "entity={id} cause=startup")
+  })
+}
+
+// With IMPORT set, this first edits the records as a route that's added later might: several at
+// once, and with no thought for the ledger.
+fn main_after_import() -> u8 {
+  if Env.get("IMPORT") is not none {
+    import_records() catch _ { return 1 }
+  }
+
+  main.main()
+}
+
+fn import_records() {
+  with saved_state.Store = database.open() {
+    database.change(rules.no_caller(), (state, _) => {
+      // Both changes take place two years later, so the first moves past where the second was.
+      for id in state.changes.all().keys() {
+        _ = state.changes.update(id, change => change.date = Date {
+          ..change.date,
+          year: change.date.year + 2,
+        })
+      }
+
+      _ = state.entities.update("a", entity => entity.own[2023] = Figures { payroll: 5, losses: 0 })
+    })
+
+    database.close()
+  }
+}
+
+test "a write that only edits the records has its successors rebuilt for it" {
+  scenarios.run(main_after_import, settings: ["ANALYST_TOKENS=ann:{token}"], () => {
+    for id in ["a", "b", "c"] { add_entity(id, [(2020, "10", "1")]) }
+    first = add_change(acquisition("2022-01-01", "a", "b"))
+    _ = add_change(acquisition("2023-01-01", "b", "c"))
+    kill()
+    since = checkpoint()
+    start(["IMPORT=1"])
+    expect carried("c", "2024-12-31") == "2020 10.00 1.00"
+    expect carried("c", "2025-01-01") == "2020 30.00 3.00, 2023 5.00 0.00"
+
+    // It was that write that rebuilt them, and not the start that followed.
+    expect rebuilds_logged(since) == ["a", "b", "c"].map(
+      entity => "entity={entity} cause=corrected change={first} other_edits=2"
+    )
   })
 }

@@ -4,6 +4,7 @@ import server/saved_state { Tx }
 import server/store
 import ./experience { Experience, Year }
 import ./ownership { Change, EntityId, began_before }
+import ./rebuilds
 
 pub type Name = Text
   where not it.is_blank() and it.char_count() <= 200, "must have 1 to 200 characters"
@@ -73,6 +74,10 @@ pub fn State.conflict(self, id: EntityId) -> Conflict? {
 }
 
 pub State is saved_state.Stored {
+  fn add_to_change(before: State, edit after: State, edit tx: Tx) {
+    rebuilds.after_write(before, edit after, edit tx)
+  }
+
   fn rules(before: State, after: State, edit tx: Tx) {
     State { entities, changes, ledger: _ } = after
 
