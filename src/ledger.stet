@@ -2,12 +2,13 @@
 // order. After an edit it replays just the changes whose input may be different.
 import sorted { SortedSet }
 import time { Date }
-import ./carried { Entities }
+import ./built { Transfer, is_current, is_entry_for, is_recorded, starts_from }
+import ./carried { Entities, cents_into }
 import ./edits { Edits }
-import ./experience { Experience }
-import ./ownership { Change, EntityId, Holdings }
+import ./experience { Experience, Measure, Year }
+import ./ownership { Change, EntityId, Holdings, cents_of }
 import ./state { ChangeId, Entry, State }
-import ./timeline { EntryKey, Ledger }
+import ./timeline { EntryKey, Ledger, next_entry }
 
 // The changes that have yet to be replayed, in the order that they take effect.
 type Pending = SortedSet<(Date, ChangeId)>
@@ -59,12 +60,7 @@ fn rebuild(edit state: State, outdated: [EntryKey], take pending: Pending) -> Se
     // An entry that was scheduled may have turned out to be outdated itself.
     change = state.changes.get(id) else continue
     if change.date != date { continue }
-    write(
-      edit state.ledger,
-      replay(state.entities, state.ledger, id, change),
-      edit pending,
-      edit altered,
-    )
+    replay(state.entities, edit state.ledger, id, change, edit pending, edit altered)
   }
 
   altered
@@ -74,46 +70,94 @@ fn schedule(edit pending: Pending, entry: EntryKey?) {
   if entry is some((_, date, id)) { _ = pending.add((date, id)) }
 }
 
-// An entry as it should be, and the same entity's next one, which depends on it.
-data Update { key: EntryKey, entry: Entry, next: EntryKey? }
-
-// Works out a change's entries from what its parties carry into it.
-fn replay(entities: Entities, ledger: Ledger, id: ChangeId, change: Change) -> List<Update> {
-  parties = change.terms.parties().keys()
-  var held = Holdings(), nexts = List<EntryKey?>()
-  for party in parties {
-    key = (party, change.date, id)
-    neighbors = timeline.around_change(ledger, key)
-    held[party] = carried.into_change(entities, ledger, key, neighbors.previous)
-    nexts.push(neighbors.next)
-  }
-
-  var inherited = change.terms.transfer(edit held), updates = List<Update>()
-  for at, party in parties {
-    entry = Entry {
-      inherited: inherited.swap_remove(party),
-      carried: held.swap_remove(party) else Experience(),
-    }
-
-    updates.push(Update { key: (party, change.date, id), entry, next: nexts[at] })
-  }
-
-  updates
-}
-
-// Saves the entries that are new or different, and schedules the changes that depend on those.
-fn write(
+// Works out a change's entries, saves those that are new or different, and schedules the changes
+// that depend on them.
+fn replay(
+  entities: Entities,
   edit ledger: Ledger,
-  take updates: List<Update>,
+  id: ChangeId,
+  change: Change,
   edit pending: Pending,
   edit altered: Set<EntityId>,
 ) {
-  for update in take updates {
-    if ledger.get(update.key) == update.entry { continue }
-    schedule(edit pending, update.next)
-    altered.add(update.key.0)
-    ledger.put(update.key, update.entry)
+  claim is_current(entities, ledger, id, change)
+
+  Inputs { held, nexts } = take inputs(entities, ledger, id, change)
+  var after = held
+  spec before = after
+  var inherited = change.terms.transfer(edit after)
+  spec transfer = Transfer { before, after, inherited }
+  for party, next in nexts {
+    invariant every each: EntityId {
+      if _rest.has(each) {
+        identical(inherited.get(each), transfer.inherited.get(each))
+          and identical(after.get(each), transfer.after.get(each))
+      } else if nexts.has(each) {
+        ledger.row((each, change.date, id)) is some(saved)
+          and is_entry_for(saved, each, transfer.after, transfer.inherited)
+      } else {
+        true
+      }
+    }
+
+    invariant every key: EntryKey {
+      identical(ledger.row(key), (old ledger).row(key)) or (key.1 == change.date and key.2 == id)
+    }
+
+    entry = Entry {
+      inherited: inherited.swap_remove(party),
+      carried: after.swap_remove(party) else Experience(),
+    }
+
+    prove is_entry_for(entry, party, transfer.after, transfer.inherited)
+    key = (party, change.date, id)
+    if ledger.get(key) == entry { continue }
+    schedule(edit pending, next)
+    altered.add(party)
+    ledger.put(key, entry)
   }
+
+  prove every party: EntityId, year: Year, measure: Measure {
+    cents_into(entities, ledger, (party, change.date, id), year, measure)
+      == cents_into(entities, old ledger, (party, change.date, id), year, measure)
+  } by {
+    built.same_input(entities, old ledger, ledger, (party, change.date, id))
+  }
+
+  prove is_recorded(transfer, entities, ledger, id, change)
+}
+
+// What each party carries into a change, and its next entry, which depends on this one.
+data Inputs { held: Holdings = Map(), nexts: Map<EntityId, EntryKey?> = Map() }
+
+fn inputs(entities: Entities, ledger: Ledger, id: ChangeId, change: Change) -> Inputs {
+  claim starts_from(result.held, entities, ledger, id, change)
+  claim every party: EntityId { result.nexts.has(party) == change.terms.is_party(party) }
+  claim every party, next in result.nexts { next == next_entry(ledger, (party, change.date, id)) }
+
+  parties = change.terms.parties()
+  var held = Holdings(), nexts = Map<EntityId, EntryKey?>()
+  for party in parties {
+    invariant every each: EntityId {
+      nexts.has(each) == (parties.has(each) and not _rest.has(each))
+        and held.has(each) == nexts.has(each)
+    }
+
+    invariant every each, next in nexts { next == next_entry(ledger, (each, change.date, id)) }
+    invariant every each: EntityId, year: Year, measure: Measure {
+      if nexts.has(each) {
+        cents_of(held, each, year, measure)
+          == cents_into(entities, ledger, (each, change.date, id), year, measure)
+      }
+    }
+
+    key = (party, change.date, id)
+    neighbors = timeline.around_change(ledger, key)
+    held[party] = carried.into_change(entities, ledger, key, neighbors.previous)
+    nexts[party] = neighbors.next
+  }
+
+  Inputs { held, nexts }
 }
 
 pub fn change_by_id(state: State, id: ChangeId) -> Change {

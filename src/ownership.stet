@@ -44,7 +44,29 @@ pub type Shares = Map<EntityId, Share>
 
 const hundred_percent = 10_000  // in a Percent's units
 
+pub spec fn Terms.is_predecessor(self, entity: EntityId) -> Bool {
+  match self {
+    :acquisition(handover) | :new_start(handover) => entity == handover.predecessor
+    :merger(merger) => merger.predecessors.has(entity)
+    :partial_sale(sale) => entity == sale.predecessor
+  }
+}
+
+pub spec fn Terms.is_successor(self, entity: EntityId) -> Bool {
+  match self {
+    :acquisition(handover) | :new_start(handover) => entity == handover.successor
+    :merger(merger) => entity == merger.successor
+    :partial_sale(sale) => sale.shares.has(entity)
+  }
+}
+
+pub spec fn Terms.is_party(self, entity: EntityId) -> Bool {
+  @is_predecessor(entity) or @is_successor(entity)
+}
+
 pub fn Terms.predecessors(self) -> Set<EntityId> {
+  claim every entity: EntityId { result.has(entity) == @is_predecessor(entity) }
+
   match self {
     :acquisition(handover) | :new_start(handover) => Set.of([handover.predecessor])
     :merger(merger) => merger.predecessors
@@ -53,6 +75,8 @@ pub fn Terms.predecessors(self) -> Set<EntityId> {
 }
 
 pub fn Terms.successors(self) -> Set<EntityId> {
+  claim every entity: EntityId { result.has(entity) == @is_successor(entity) }
+
   match self {
     :acquisition(handover) | :new_start(handover) => Set.of([handover.successor])
     :merger(merger) => Set.of([merger.successor])
@@ -60,10 +84,16 @@ pub fn Terms.successors(self) -> Set<EntityId> {
   }
 }
 
-pub fn Terms.parties(self) -> Set<EntityId> { @predecessors().union(@successors()) }
+pub fn Terms.parties(self) -> Set<EntityId> {
+  claim every entity: EntityId { result.has(entity) == @is_party(entity) }
+
+  @predecessors().union(@successors())
+}
 
 // Whether it's one of the parties. This is quick however many they are.
 pub fn Terms.involves(self, entity: EntityId) -> Bool {
+  claim result == @is_party(entity)
+
   match self {
     :acquisition(handover) | :new_start(handover) =>
       entity == handover.predecessor or entity == handover.successor

@@ -16,7 +16,7 @@ pub data Neighbors { previous: EntryKey?, next: EntryKey? }
 // The same entity's entries just before and just after this key, which needn't be in the ledger.
 pub fn around_change(ledger: Ledger, key: EntryKey) -> Neighbors {
   claim result.previous == previous_entry(ledger, key)
-  claim is_first(ledger, key.0, result.next, other => other > key)
+  claim result.next == next_entry(ledger, key)
 
   previous = last_before(ledger, key.0, key)
   next = first_after(ledger, key.0, key)
@@ -25,6 +25,7 @@ pub fn around_change(ledger: Ledger, key: EntryKey) -> Neighbors {
   spec bound: store.Prefix<EntryKey> = key
   prove every other: EntryKey { bound.covers(other) == (other == key) }
   prove is_last(ledger, key.0, previous, other => other < key)
+  prove is_first(ledger, key.0, next, other => other > key)
   Neighbors { previous, next }
 }
 
@@ -47,6 +48,14 @@ pub spec fn previous_entry(ledger: Ledger, key: EntryKey) -> EntryKey? {
   claim is_last(ledger, key.0, result, other => other < key)
 
   ledger.entries().last_where(row => row.0.0 == key.0 and row.0 < key)?.0
+}
+
+pub spec fn next_entry(ledger: Ledger, key: EntryKey) -> EntryKey? {
+  opaque
+
+  claim is_first(ledger, key.0, result, other => other > key)
+
+  ledger.entries().first_where(row => row.0.0 == key.0 and row.0 > key)?.0
 }
 
 pub spec fn entry_in_force(ledger: Ledger, entity: EntityId, date: Date) -> EntryKey? {

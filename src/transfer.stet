@@ -1,4 +1,4 @@
-// What each rule does with its parties' experience. The claims on `Terms.transfer` are the rules.
+// What each rule does with its parties' experience. `Terms.is_obeyed` states the rules.
 part of ownership
 
 // Some entities' experience. One that isn't listed has none.
@@ -14,36 +14,60 @@ pub fn total_cents(holdings: Holdings, year: Year, measure: Measure) -> i128 {
 
 // Applies a change to what its parties carry, and returns what each successor inherits.
 pub fn Terms.transfer(self, edit carried: Holdings) -> Holdings {
-  claim every entity: EntityId { result.has(entity) == @successors().has(entity) }
-  claim every year: Year, measure: Measure {
-    @follows_rule(result, @cents_of_predecessors(old carried, year, measure), year, measure)
-  }
+  claim @is_obeyed(old carried, carried, result)
 
-  // A predecessor keeps only its stated share, and a successor adds to what it had.
-  claim every year: Year, measure: Measure, entity: EntityId {
-    spec kept = if @predecessors().has(entity) {
-      0
-    } else {
-      cents_of(old carried, entity, year, measure)
-    }
-
-    cents_of(carried, entity, year, measure) == kept + cents_of(result, entity, year, measure)
-  }
-
-  // Nothing is counted twice, and nothing is lost but the experience of a business that closed.
-  claim every year: Year, measure: Measure {
-    spec dropped = if self is :new_start(_) {
-      @cents_of_predecessors(old carried, year, measure)
-    } else {
-      0
-    }
-
-    total_cents(carried, year, measure) == total_cents(old carried, year, measure) - dropped
-  }
-
+  spec before = carried
   inherited = @inheritances(withdraw(edit carried, @predecessors()))
   deposit(edit carried, inherited)
+  prove every entity: EntityId { inherited.has(entity) == @is_successor(entity) }
+  prove every year: Year, measure: Measure {
+    @follows_rule(inherited, @cents_of_predecessors(before, year, measure), year, measure)
+  }
+
+  prove every year: Year, measure: Measure {
+    @adds_to_the_kept(before, carried, inherited, year, measure)
+  }
+
+  prove every year: Year, measure: Measure { @keeps_the_total(before, carried, year, measure) }
   inherited
+}
+
+// Rules 1 to 3, for what's carried before and after a change, and what its successors inherit.
+pub spec fn Terms.is_obeyed(self, before: Holdings, after: Holdings, inherited: Holdings) -> Bool {
+  opaque
+  (every entity: EntityId { inherited.has(entity) == @is_successor(entity) })
+    and every year: Year, measure: Measure {
+      @follows_rule(inherited, @cents_of_predecessors(before, year, measure), year, measure)
+        and @adds_to_the_kept(before, after, inherited, year, measure)
+        and @keeps_the_total(before, after, year, measure)
+    }
+}
+
+// A predecessor keeps only its stated share, and a successor adds to what it had.
+spec fn Terms.adds_to_the_kept(
+  self,
+  before: Holdings,
+  after: Holdings,
+  inherited: Holdings,
+  year: Year,
+  measure: Measure,
+) -> Bool {
+  every entity: EntityId {
+    spec kept = if @is_predecessor(entity) { 0 } else { cents_of(before, entity, year, measure) }
+    cents_of(after, entity, year, measure) == kept + cents_of(inherited, entity, year, measure)
+  }
+}
+
+// Nothing is counted twice, and nothing is lost but the experience of a business that closed.
+spec fn Terms.keeps_the_total(
+  self,
+  before: Holdings,
+  after: Holdings,
+  year: Year,
+  measure: Measure,
+) -> Bool {
+  dropped = if self is :new_start(_) { @cents_of_predecessors(before, year, measure) } else { 0 }
+  total_cents(after, year, measure) == total_cents(before, year, measure) - dropped
 }
 
 spec fn Terms.cents_of_predecessors(self, holdings: Holdings, year: Year, measure: Measure) -> Int {
