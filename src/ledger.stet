@@ -1,37 +1,48 @@
 // Builds the ledger, which has an entry for each party to each change, by replaying the changes in
 // order. After an edit it replays just the changes whose input may be different.
-import sorted { SortedSet }
 import time { Date }
-import ./built { Transfer, is_current, is_entry_for, is_recorded, starts_from }
+import ./built {
+  Changes, Transfer, accounts_for, has_no_strays, is_built, is_current, is_current_but_for,
+  is_entry_for, is_recorded, starts_from,
+}
 import ./carried { Entities, cents_into }
 import ./edits { Edits }
 import ./experience { Experience, Measure, Year }
 import ./ownership { Change, EntityId, Holdings, cents_of }
+import ./pending { Pending, Position }
 import ./state { ChangeId, Entry, State }
 import ./timeline { EntryKey, Ledger, next_entry }
 
-// The changes that have yet to be replayed, in the order that they take effect.
-type Pending = SortedSet<(Date, ChangeId)>
-
-// Replays every change, and removes any entry that no change accounts for. Like the other rebuilds,
-// it returns the entities whose entries it altered.
+// Replays every change, and removes any entry that no change accounts for. Like `catch_up`, it
+// returns the entities whose entries it altered.
 pub fn rebuild_all(edit state: State) -> Set<EntityId> {
+  claim is_built(state.entities, state.changes, state.ledger)
+  claim differs_only_for(result, old state.ledger, state.ledger)
+
   var pending = Pending()
-  for id in state.changes.all().keys() { _ = pending.add((state.date_of(id), id)) }
-  strays = state.ledger.all().keys().filter(key => not is_accounted_for(state, key))
-  rebuild(edit state, strays, pending)
+  ids = state.changes.all().keys()
+  for done, id in ids {
+    invariant every i in 0..done { is_scheduled(pending, state.changes, ids[i]) }
+
+    schedule(edit pending, state.changes, id)
+  }
+
+  strays = state.ledger.all().keys().filter(key => not is_accounted_for(state.changes, key))
+  prove every id: ChangeId { is_scheduled(pending, state.changes, id) }
+  rebuild(state.entities, state.changes, edit state.ledger, strays, pending)
 }
 
-fn is_accounted_for(state: State, key: EntryKey) -> Bool {
-  (entity, date, id) = key
-  state.changes.read(id, change => change.date == date and change.terms.involves(entity)) else false
+fn is_accounted_for(changes: Changes, key: EntryKey) -> Bool {
+  claim result == accounts_for(changes, key)
+
+  changes.read(key.2, change => change.date == key.1 and change.terms.involves(key.0)) else false
 }
 
 // Brings the ledger up to date with the edits that were made to the records since `before`.
 pub fn catch_up(before: State, edit after: State, edits: Edits) -> Set<EntityId> {
   var pending = Pending(), outdated = List<EntryKey>()
   for id in edits.changes {
-    if after.changes.has(id) { _ = pending.add((after.date_of(id), id)) }
+    schedule(edit pending, after.changes, id)
     if before.changes.get(id) is some(Change { date, terms }) {
       for party in terms.parties() { outdated.push((party, date, id)) }
     }
@@ -39,35 +50,110 @@ pub fn catch_up(before: State, edit after: State, edits: Edits) -> Set<EntityId>
 
   for (entity, year) in edits.years {
     first_day = Date { year, month: 1, day: 1 }
-    schedule(edit pending, timeline.around_day(after.ledger, entity, first_day).next)
+    pending.add_change_of(timeline.around_day(after.ledger, entity, first_day).next)
   }
 
-  rebuild(edit after, outdated, pending)
+  rebuild(after.entities, after.changes, edit after.ledger, outdated, pending)
 }
 
-// Removes the outdated entries, and replays the pending changes. Wherever that alters a party's
-// entry, its next change is replayed too. The earliest always goes first, so none is replayed
-// twice.
-fn rebuild(edit state: State, outdated: [EntryKey], take pending: Pending) -> Set<EntityId> {
+fn schedule(edit pending: Pending, changes: Changes, id: ChangeId) {
+  claim is_scheduled(pending, changes, id)
+  claim every each: Position {
+    if (old pending).has(each) { pending.has(each) }
+  }
+
+  if changes.read(id, change => change.date) is some(date) { pending.add((date, id)) }
+}
+
+// Whether the change is pending, or isn't stored.
+spec fn is_scheduled(pending: Pending, changes: Changes, id: ChangeId) -> Bool {
+  if changes.row(id) is some(change) { pending.has((change.date, id)) } else { true }
+}
+
+pub spec fn differs_only_for(altered: Set<EntityId>, was: Ledger, now: Ledger) -> Bool {
+  every key: EntryKey { altered.has(key.0) or identical(was.row(key), now.row(key)) }
+}
+
+// Removes the outdated entries, and replays the pending changes.
+fn rebuild(
+  entities: Entities,
+  changes: Changes,
+  edit ledger: Ledger,
+  outdated: [EntryKey],
+  take pending: Pending,
+) -> Set<EntityId> {
+  proved require every key in outdated { is_scheduled(pending, changes, key.2) }
+  claim differs_only_for(result, old ledger, ledger)
+  claim if is_current_but_for(old pending, entities, changes, old ledger) and every key: EntryKey {
+    (old ledger).row(key) is none or accounts_for(changes, key) or outdated.has(key)
+  } {
+    is_built(entities, changes, ledger)
+  }
+
   var altered = Set<EntityId>()
-  for key in outdated {
-    schedule(edit pending, timeline.around_change(state.ledger, key).next)
-    state.ledger.remove(key)
+  for done, key in outdated {
+    invariant differs_only_for(altered, old ledger, ledger)
+    invariant every each: Position {
+      if (old pending).has(each) { pending.has(each) }
+    }
+
+    invariant every each: EntryKey {
+      ledger.row(each) is none
+        or ((old ledger).row(each) is not none and not outdated[..done].has(each))
+    }
+
+    invariant if is_current_but_for(old pending, entities, changes, old ledger) {
+      is_current_but_for(pending, entities, changes, ledger)
+    }
+
+    spec was = ledger
+    pending.add_change_of(timeline.around_change(ledger, key).next)
+    ledger.remove(key)
     altered.add(key.0)
+    proof built.others_stay_current(entities, changes, was, ledger, pending, key.2)
   }
 
-  while pending.pop_first() is some((date, id)) {
-    // An entry that was scheduled may have turned out to be outdated itself.
-    change = state.changes.get(id) else continue
-    if change.date != date { continue }
-    replay(state.entities, edit state.ledger, id, change, edit pending, edit altered)
-  }
-
+  replay_pending(entities, changes, edit ledger, pending, edit altered)
   altered
 }
 
-fn schedule(edit pending: Pending, entry: EntryKey?) {
-  if entry is some((_, date, id)) { _ = pending.add((date, id)) }
+// Wherever a replay alters a party's entry, its next change is replayed too. The earliest always
+// goes first, so none is replayed twice.
+fn replay_pending(
+  entities: Entities,
+  changes: Changes,
+  edit ledger: Ledger,
+  take pending: Pending,
+  edit altered: Set<EntityId>,
+) {
+  claim differs_only_for(altered, old ledger, ledger) and every each: EntityId {
+    if (old altered).has(each) { altered.has(each) }
+  }
+
+  claim if has_no_strays(changes, old ledger) { has_no_strays(changes, ledger) }
+  claim if is_current_but_for(old pending, entities, changes, old ledger) {
+    every id: ChangeId {
+      if changes.row(id) is some(change) { is_current(entities, ledger, id, change) }
+    }
+  }
+
+  while pending.pop_first() is some((date, id)) {
+    invariant differs_only_for(altered, old ledger, ledger) and every each: EntityId {
+      if (old altered).has(each) { altered.has(each) }
+    }
+
+    invariant if has_no_strays(changes, old ledger) { has_no_strays(changes, ledger) }
+    invariant if is_current_but_for(old pending, entities, changes, old ledger) {
+      is_current_but_for(pending, entities, changes, ledger)
+    }
+
+    // An entry that was scheduled may have turned out to be outdated itself.
+    change = changes.get(id) else continue
+    if change.date != date { continue }
+    spec was = ledger
+    replay(entities, edit ledger, id, change, edit pending, edit altered)
+    proof built.others_stay_current(entities, changes, was, ledger, pending, id)
+  }
 }
 
 // Works out a change's entries, saves those that are new or different, and schedules the changes
@@ -81,6 +167,14 @@ fn replay(
   edit altered: Set<EntityId>,
 ) {
   claim is_current(entities, ledger, id, change)
+  claim edits_only(id, change, old ledger, ledger, pending, altered)
+  claim every each: Position {
+    if (old pending).has(each) { pending.has(each) }
+  }
+
+  claim every each: EntityId {
+    if (old altered).has(each) { altered.has(each) }
+  }
 
   Inputs { held, nexts } = take inputs(entities, ledger, id, change)
   var after = held
@@ -100,8 +194,13 @@ fn replay(
       }
     }
 
-    invariant every key: EntryKey {
-      identical(ledger.row(key), (old ledger).row(key)) or (key.1 == change.date and key.2 == id)
+    invariant edits_only(id, change, old ledger, ledger, pending, altered)
+    invariant every each: Position {
+      if (old pending).has(each) { pending.has(each) }
+    }
+
+    invariant every each: EntityId {
+      if (old altered).has(each) { altered.has(each) }
     }
 
     entry = Entry {
@@ -112,7 +211,7 @@ fn replay(
     prove is_entry_for(entry, party, transfer.after, transfer.inherited)
     key = (party, change.date, id)
     if ledger.get(key) == entry { continue }
-    schedule(edit pending, next)
+    pending.add_change_of(next)
     altered.add(party)
     ledger.put(key, entry)
   }
@@ -125,6 +224,26 @@ fn replay(
   }
 
   prove is_recorded(transfer, entities, ledger, id, change)
+}
+
+// Whether each entry that differs is this change's, with its entity noted and its next change
+// pending.
+spec fn edits_only(
+  id: ChangeId,
+  change: Change,
+  was: Ledger,
+  now: Ledger,
+  pending: Pending,
+  altered: Set<EntityId>,
+) -> Bool {
+  every key: EntryKey {
+    identical(was.row(key), now.row(key))
+      or (key.1 == change.date
+        and key.2 == id
+        and change.terms.is_party(key.0)
+        and altered.has(key.0)
+        and pending.covers(next_entry(was, key)))
+  }
 }
 
 // What each party carries into a change, and its next entry, which depends on this one.
