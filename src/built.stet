@@ -197,6 +197,28 @@ pub proof fn same_transfer(
   }
 }
 
+pub proof fn equal_change_is_current(
+  entities: Entities,
+  ledger: Ledger,
+  id: ChangeId,
+  change: Change,
+  other: Change,
+) {
+  require change == other, is_current(entities, ledger, id, change)
+  claim is_current(entities, ledger, id, other)
+
+  prove every party: EntityId { change.terms.is_party(party) == other.terms.is_party(party) }
+  prove every transfer: Transfer {
+    if is_recorded(transfer, entities, ledger, id, change) {
+      is_recorded(transfer, entities, ledger, id, other)
+    }
+  } by {
+    ownership.equal_terms_agree(
+      change.terms, other.terms, transfer.before, transfer.after, transfer.inherited,
+    )
+  }
+}
+
 spec fn is_since_previous(ledger: Ledger, key: EntryKey, other: EntryKey) -> Bool {
   other.0 == key.0
     and other < key

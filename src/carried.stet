@@ -37,6 +37,15 @@ pub fn into_change(
   with_own_years(entities, ledger, key.0, previous, year => began_before(year, key.1))
 }
 
+// The entry whose change takes up one of an entity's own years, if any has yet.
+pub fn taker_of(ledger: Ledger, entity: EntityId, year: Year) -> EntryKey? {
+  claim every key: EntryKey {
+    (has_entry(ledger, entity, key) and takes_up(ledger, key, year)) == (result == some(key))
+  }
+
+  timeline.around_day(ledger, entity, Date { year, month: 1, day: 1 }).next
+}
+
 pub spec fn cents_into(
   entities: Entities,
   ledger: Ledger,

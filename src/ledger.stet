@@ -1,17 +1,16 @@
 // Builds the ledger, which has an entry for each party to each change, by replaying the changes in
 // order. After an edit it replays just the changes whose input may be different.
-import time { Date }
 import ./built {
   Changes, Transfer, accounts_for, has_no_strays, is_built, is_current, is_current_but_for,
   is_entry_for, is_recorded, starts_from,
 }
-import ./carried { Entities, cents_into }
+import ./carried { Entities, cents_into, takes_up }
 import ./edits { Edits }
 import ./experience { Experience, Measure, Year }
 import ./ownership { Change, EntityId, Holdings, cents_of }
 import ./pending { Pending, Position }
 import ./state { ChangeId, Entry, State }
-import ./timeline { EntryKey, Ledger, next_entry }
+import ./timeline { EntryKey, Ledger, has_entry, next_entry }
 
 // Replays every change, and removes any entry that no change accounts for. Like `catch_up`, it
 // returns the entities whose entries it altered.
@@ -40,20 +39,135 @@ fn is_accounted_for(changes: Changes, key: EntryKey) -> Bool {
 
 // Brings the ledger up to date with the edits that were made to the records since `before`.
 pub fn catch_up(before: State, edit after: State, edits: Edits) -> Set<EntityId> {
-  var pending = Pending(), outdated = List<EntryKey>()
-  for id in edits.changes {
-    schedule(edit pending, after.changes, id)
-    if before.changes.get(id) is some(Change { date, terms }) {
-      for party in terms.parties() { outdated.push((party, date, id)) }
-    }
+  claim differs_only_for(result, old after.ledger, after.ledger)
+  claim if is_built(before.entities, before.changes, old after.ledger)
+      and edits.are_complete(before, old after) {
+    is_built(after.entities, after.changes, after.ledger)
   }
 
-  for (entity, year) in edits.years {
-    first_day = Date { year, month: 1, day: 1 }
-    pending.add_change_of(timeline.around_day(after.ledger, entity, first_day).next)
+  pending = first_affected(after, edits)
+  outdated = entry_keys(before.changes, edits.changes)
+  prove if is_built(before.entities, before.changes, after.ledger)
+      and edits.are_complete(before, after) {
+    is_ready(pending, outdated, after.entities, after.changes, after.ledger)
+  } by {
+    only_affected_are_stale(before, after, edits, pending)
   }
 
   rebuild(after.entities, after.changes, edit after.ledger, outdated, pending)
+}
+
+// The changes that were edited, and those that take up a year that was.
+fn first_affected(state: State, edits: Edits) -> Pending {
+  claim has_affected(result, state, edits)
+
+  var pending = Pending()
+  for done, id in edits.changes {
+    invariant every i in 0..done { is_scheduled(pending, state.changes, edits.changes[i]) }
+
+    schedule(edit pending, state.changes, id)
+  }
+
+  for done, edited in edits.years {
+    invariant every id in edits.changes { is_scheduled(pending, state.changes, id) }
+    invariant every i in 0..done {
+      has_taker(pending, state.ledger, edits.years[i].0, edits.years[i].1)
+    }
+
+    pending.add_change_of(carried.taker_of(state.ledger, edited.0, edited.1))
+  }
+
+  pending
+}
+
+spec fn has_affected(pending: Pending, state: State, edits: Edits) -> Bool {
+  (every id in edits.changes { is_scheduled(pending, state.changes, id) })
+    and every edited in edits.years { has_taker(pending, state.ledger, edited.0, edited.1) }
+}
+
+spec fn has_taker(pending: Pending, ledger: Ledger, entity: EntityId, year: Year) -> Bool {
+  every key: EntryKey {
+    if has_entry(ledger, entity, key) and takes_up(ledger, key, year) { pending.covers(key) }
+  }
+}
+
+proof fn only_affected_are_stale(before: State, after: State, edits: Edits, pending: Pending) {
+  require is_built(before.entities, before.changes, after.ledger)
+  require edits.are_complete(before, after), has_affected(pending, after, edits)
+  claim is_current_but_for(pending, after.entities, after.changes, after.ledger)
+  claim every key: EntryKey {
+    after.ledger.row(key) is none
+      or accounts_for(after.changes, key)
+      or (edits.changes.has(key.2) and accounts_for(before.changes, key))
+  }
+
+  prove every id: ChangeId {
+    if after.changes.row(id) is some(change) and not pending.has((change.date, id)) {
+      is_current(after.entities, after.ledger, id, change)
+    }
+  } by {
+    if after.changes.row(id) is some(change) and before.changes.row(id) is some(was) {
+      built.equal_change_is_current(before.entities, after.ledger, id, was, change)
+      is_unaffected(before, after, edits, pending, id, change)
+    }
+  }
+}
+
+proof fn is_unaffected(
+  before: State,
+  after: State,
+  edits: Edits,
+  pending: Pending,
+  id: ChangeId,
+  change: Change,
+) {
+  require edits.are_complete(before, after), has_affected(pending, after, edits)
+  require is_current(before.entities, after.ledger, id, change), not pending.has((change.date, id))
+  claim is_current(after.entities, after.ledger, id, change)
+
+  prove every party: EntityId, year: Year, measure: Measure {
+    if change.terms.is_party(party) {
+      cents_into(after.entities, after.ledger, (party, change.date, id), year, measure)
+        == cents_into(before.entities, after.ledger, (party, change.date, id), year, measure)
+    }
+  } by {
+    prove has_entry(after.ledger, party, (party, change.date, id))
+    prove if edits.years.has((party, year)) { has_taker(pending, after.ledger, party, year) }
+  }
+
+  built.same_transfer(before.entities, after.ledger, after.entities, after.ledger, id, change)
+}
+
+// The keys of the entries that these changes account for.
+fn entry_keys(changes: Changes, ids: [ChangeId]) -> List<EntryKey> {
+  claim every key: EntryKey {
+    result.has(key) == (ids.has(key.2) and accounts_for(changes, key))
+  }
+
+  var keys = List<EntryKey>()
+  for done, id in ids {
+    invariant every key: EntryKey {
+      keys.has(key) == (ids[..done].has(key.2) and accounts_for(changes, key))
+    }
+
+    change = changes.get(id) else continue
+    spec earlier = keys
+    parties = change.terms.parties()
+    for party in parties {
+      invariant every key: EntryKey {
+        keys.has(key)
+          == (earlier.has(key)
+            or (key.1 == change.date
+              and key.2 == id
+              and parties.has(key.0)
+              and not _rest.has(key.0)))
+      }
+
+      keys.push((party, change.date, id))
+    }
+  }
+
+  keys
 }
 
 fn schedule(edit pending: Pending, changes: Changes, id: ChangeId) {
@@ -74,6 +188,19 @@ pub spec fn differs_only_for(altered: Set<EntityId>, was: Ledger, now: Ledger) -
   every key: EntryKey { altered.has(key.0) or identical(was.row(key), now.row(key)) }
 }
 
+// Whether removing these entries and replaying these changes is all that the ledger needs.
+spec fn is_ready(
+  pending: Pending,
+  outdated: [EntryKey],
+  entities: Entities,
+  changes: Changes,
+  ledger: Ledger,
+) -> Bool {
+  is_current_but_for(pending, entities, changes, ledger) and every key: EntryKey {
+    ledger.row(key) is none or accounts_for(changes, key) or outdated.has(key)
+  }
+}
+
 // Removes the outdated entries, and replays the pending changes.
 fn rebuild(
   entities: Entities,
@@ -84,9 +211,7 @@ fn rebuild(
 ) -> Set<EntityId> {
   proved require every key in outdated { is_scheduled(pending, changes, key.2) }
   claim differs_only_for(result, old ledger, ledger)
-  claim if is_current_but_for(old pending, entities, changes, old ledger) and every key: EntryKey {
-    (old ledger).row(key) is none or accounts_for(changes, key) or outdated.has(key)
-  } {
+  claim if is_ready(old pending, outdated, entities, changes, old ledger) {
     is_built(entities, changes, ledger)
   }
 

@@ -2,6 +2,7 @@
 import time { Date }
 import server/saved_state { Tx }
 import server/store
+import ./built { is_built }
 import ./experience { Experience, Year }
 import ./ownership { Change, EntityId, began_before }
 import ./rebuilds
@@ -79,7 +80,7 @@ pub State is saved_state.Stored {
   }
 
   fn rules(before: State, after: State, edit tx: Tx) {
-    State { entities, changes, ledger: _ } = after
+    State { entities, changes, ledger } = after
 
     entities_fit = entities.all_changes(before.entities, (id, _, _) => after.conflict(id) is none)
     tx.guard_rule("an entity is never removed, and has no year after its end", entities_fit)
@@ -90,5 +91,14 @@ pub State is saved_state.Stored {
     })
 
     tx.guard_rule("a change's entities are registered, and do nothing after they end", changes_fit)
+
+    // No write leaves any successor's experience stale. This is proved of every route and never
+    // runs, since it would cost as much as the rebuild. `rebuilds.at_startup` makes it true at
+    // first.
+    if not tx.skips_proof {
+      proved require if is_built(before.entities, before.changes, before.ledger) {
+        is_built(entities, changes, ledger)
+      }
+    }
   }
 }
