@@ -6,7 +6,6 @@ import server/http { Request, SignedIn }
 import server/verbs { Verbs }
 import ./carried
 import ./experience { YearView }
-import ./ledger
 import ./ownership { EntityId, Terms }
 import ./state { database, State }
 
@@ -44,7 +43,7 @@ fn inheritances(state: State, entity: EntityId, as_of: Date) -> List<Inheritance
   state.ledger.all().under(entity).through((entity, as_of)).filter_map(row => {
     (_, date, change) = row.key()
     years = experience.view(try row.value().inherited)
-    terms = ledger.change_by_id(state, change).terms
+    terms = state.changes.get(change)?.terms else panic("an entry's change is stored")
     predecessors = terms.predecessors().keys().sorted()
     Inheritance { change, date, rule: rule_name(terms), predecessors, years }
   })

@@ -1,5 +1,7 @@
 // Builds the ledger, which has an entry for each party to each change, by replaying the changes in
 // order. After an edit it replays just the changes whose input may be different.
+part replay, proofs/ledger
+
 import ./built {
   Changes, Transfer, accounts_for, has_no_strays, is_built, is_current, is_current_but_for,
   is_entry_for, is_recorded, starts_from,
@@ -89,53 +91,6 @@ spec fn has_taker(pending: Pending, ledger: Ledger, entity: EntityId, year: Year
   every key: EntryKey {
     if has_entry(ledger, entity, key) and takes_up(ledger, key, year) { pending.covers(key) }
   }
-}
-
-proof fn only_affected_are_stale(before: State, after: State, edits: Edits, pending: Pending) {
-  require is_built(before.entities, before.changes, after.ledger)
-  require edits.are_complete(before, after), has_affected(pending, after, edits)
-  claim is_current_but_for(pending, after.entities, after.changes, after.ledger)
-  claim every key: EntryKey {
-    after.ledger.row(key) is none
-      or accounts_for(after.changes, key)
-      or (edits.changes.has(key.2) and accounts_for(before.changes, key))
-  }
-
-  prove every id: ChangeId {
-    if after.changes.row(id) is some(change) and not pending.has((change.date, id)) {
-      is_current(after.entities, after.ledger, id, change)
-    }
-  } by {
-    if after.changes.row(id) is some(change) and before.changes.row(id) is some(was) {
-      built.equal_change_is_current(before.entities, after.ledger, id, was, change)
-      is_unaffected(before, after, edits, pending, id, change)
-    }
-  }
-}
-
-proof fn is_unaffected(
-  before: State,
-  after: State,
-  edits: Edits,
-  pending: Pending,
-  id: ChangeId,
-  change: Change,
-) {
-  require edits.are_complete(before, after), has_affected(pending, after, edits)
-  require is_current(before.entities, after.ledger, id, change), not pending.has((change.date, id))
-  claim is_current(after.entities, after.ledger, id, change)
-
-  prove every party: EntityId, year: Year, measure: Measure {
-    if change.terms.is_party(party) {
-      cents_into(after.entities, after.ledger, (party, change.date, id), year, measure)
-        == cents_into(before.entities, after.ledger, (party, change.date, id), year, measure)
-    }
-  } by {
-    prove has_entry(after.ledger, party, (party, change.date, id))
-    prove if edits.years.has((party, year)) { has_taker(pending, after.ledger, party, year) }
-  }
-
-  built.same_transfer(before.entities, after.ledger, after.entities, after.ledger, id, change)
 }
 
 // The keys of the entries that these changes account for.
@@ -279,131 +234,4 @@ fn replay_pending(
     replay(entities, edit ledger, id, change, edit pending, edit altered)
     proof built.others_stay_current(entities, changes, was, ledger, pending, id)
   }
-}
-
-// Works out a change's entries, saves those that are new or different, and schedules the changes
-// that depend on them.
-fn replay(
-  entities: Entities,
-  edit ledger: Ledger,
-  id: ChangeId,
-  change: Change,
-  edit pending: Pending,
-  edit altered: Set<EntityId>,
-) {
-  claim is_current(entities, ledger, id, change)
-  claim edits_only(id, change, old ledger, ledger, pending, altered)
-  claim every each: Position {
-    if (old pending).has(each) { pending.has(each) }
-  }
-
-  claim every each: EntityId {
-    if (old altered).has(each) { altered.has(each) }
-  }
-
-  Inputs { held, nexts } = take inputs(entities, ledger, id, change)
-  var after = held
-  spec before = after
-  var inherited = change.terms.transfer(edit after)
-  spec transfer = Transfer { before, after, inherited }
-  for party, next in nexts {
-    invariant every each: EntityId {
-      if _rest.has(each) {
-        identical(inherited.get(each), transfer.inherited.get(each))
-          and identical(after.get(each), transfer.after.get(each))
-      } else if nexts.has(each) {
-        ledger.row((each, change.date, id)) is some(saved)
-          and is_entry_for(saved, each, transfer.after, transfer.inherited)
-      } else {
-        true
-      }
-    }
-
-    invariant edits_only(id, change, old ledger, ledger, pending, altered)
-    invariant every each: Position {
-      if (old pending).has(each) { pending.has(each) }
-    }
-
-    invariant every each: EntityId {
-      if (old altered).has(each) { altered.has(each) }
-    }
-
-    entry = Entry {
-      inherited: inherited.swap_remove(party),
-      carried: after.swap_remove(party) else Experience(),
-    }
-
-    prove is_entry_for(entry, party, transfer.after, transfer.inherited)
-    key = (party, change.date, id)
-    if ledger.get(key) == entry { continue }
-    pending.add_change_of(next)
-    altered.add(party)
-    ledger.put(key, entry)
-  }
-
-  prove every party: EntityId, year: Year, measure: Measure {
-    cents_into(entities, ledger, (party, change.date, id), year, measure)
-      == cents_into(entities, old ledger, (party, change.date, id), year, measure)
-  } by {
-    built.same_input(entities, old ledger, ledger, (party, change.date, id))
-  }
-
-  prove is_recorded(transfer, entities, ledger, id, change)
-}
-
-// Whether each entry that differs is this change's, with its entity noted and its next change
-// pending.
-spec fn edits_only(
-  id: ChangeId,
-  change: Change,
-  was: Ledger,
-  now: Ledger,
-  pending: Pending,
-  altered: Set<EntityId>,
-) -> Bool {
-  every key: EntryKey {
-    identical(was.row(key), now.row(key))
-      or (key.1 == change.date
-        and key.2 == id
-        and change.terms.is_party(key.0)
-        and altered.has(key.0)
-        and pending.covers(next_entry(was, key)))
-  }
-}
-
-// What each party carries into a change, and its next entry, which depends on this one.
-data Inputs { held: Holdings = Map(), nexts: Map<EntityId, EntryKey?> = Map() }
-
-fn inputs(entities: Entities, ledger: Ledger, id: ChangeId, change: Change) -> Inputs {
-  claim starts_from(result.held, entities, ledger, id, change)
-  claim every party: EntityId { result.nexts.has(party) == change.terms.is_party(party) }
-  claim every party, next in result.nexts { next == next_entry(ledger, (party, change.date, id)) }
-
-  parties = change.terms.parties()
-  var held = Holdings(), nexts = Map<EntityId, EntryKey?>()
-  for party in parties {
-    invariant every each: EntityId {
-      nexts.has(each) == (parties.has(each) and not _rest.has(each))
-        and held.has(each) == nexts.has(each)
-    }
-
-    invariant every each, next in nexts { next == next_entry(ledger, (each, change.date, id)) }
-    invariant every each: EntityId, year: Year, measure: Measure {
-      if nexts.has(each) {
-        cents_of(held, each, year, measure)
-          == cents_into(entities, ledger, (each, change.date, id), year, measure)
-      }
-    }
-
-    key = (party, change.date, id)
-    neighbors = timeline.around_change(ledger, key)
-    held[party] = carried.into_change(entities, ledger, key, neighbors.previous)
-    nexts[party] = neighbors.next
-  }
-
-  Inputs { held, nexts }
-}
-
-pub fn change_by_id(state: State, id: ChangeId) -> Change {
-  state.changes.get(id) else panic("the id is that of a stored change")
 }

@@ -1,5 +1,5 @@
 // The ways in which a business can change hands, and who takes part in each.
-part transfer
+part transfer, proofs/ownership
 
 import json { Json }
 import maps
