@@ -100,11 +100,7 @@ fn entry_keys(changes: Changes, ids: [ChangeId]) -> List<EntryKey> {
   }
 
   var keys = List<EntryKey>()
-  for done, id in ids {
-    invariant every key: EntryKey {
-      keys.has(key) == (ids[..done].has(key.2) and accounts_for(changes, key))
-    }
-
+  for id in ids {
     change = changes.get(id) else continue
     spec earlier = keys
     parties = change.terms.parties()
@@ -218,11 +214,6 @@ fn replay_pending(
   }
 
   while pending.pop_first() is some((date, id)) {
-    invariant differs_only_for(altered, old ledger, ledger) and every each: EntityId {
-      if (old altered).has(each) { altered.has(each) }
-    }
-
-    invariant if has_no_strays(changes, old ledger) { has_no_strays(changes, ledger) }
     invariant if is_current_but_for(old pending, entities, changes, old ledger) {
       is_current_but_for(pending, entities, changes, ledger)
     }

@@ -38,7 +38,6 @@ pub fn around_day(ledger: Ledger, entity: EntityId, date: Date) -> Neighbors {
   next = first_after(ledger, entity, (entity, date))
   if previous is some(found) and found.1 > date { panic("a walk stops at its bound") }
   if next is some(found) and found.1 <= date { panic("a walk starts at its bound") }
-  prove is_last(ledger, entity, previous, other => other.1 <= date)
   Neighbors { previous, next }
 }
 

@@ -63,6 +63,8 @@ proof fn stays_current(
   } by {
     spec key = (party, change.date, id)
     prove was.row(key) is not none
+
+    // So an edit since its previous entry would have made this change pending, and there was none.
     prove every other: EntryKey {
       if is_since_previous(was, key, other) { next_entry(was, other) == some(key) }
     }

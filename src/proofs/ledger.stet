@@ -35,15 +35,5 @@ proof fn is_unaffected(
   require is_current(before.entities, after.ledger, id, change), not pending.has((change.date, id))
   claim is_current(after.entities, after.ledger, id, change)
 
-  prove every party: EntityId, year: Year, measure: Measure {
-    if change.terms.is_party(party) {
-      cents_into(after.entities, after.ledger, (party, change.date, id), year, measure)
-        == cents_into(before.entities, after.ledger, (party, change.date, id), year, measure)
-    }
-  } by {
-    prove has_entry(after.ledger, party, (party, change.date, id))
-    prove if edits.years.has((party, year)) { has_taker(pending, after.ledger, party, year) }
-  }
-
   built.same_transfer(before.entities, after.ledger, after.entities, after.ledger, id, change)
 }

@@ -50,10 +50,6 @@ proof fn equal_terms_follow(
 ) {
   require terms == other, terms.follows_rule(inherited, whole, year, measure)
   claim other.follows_rule(inherited, whole, year, measure)
-
-  if terms is :partial_sale(sale) and other is :partial_sale(same) {
-    prove every successor, share in same.shares { sale.shares.get(successor) == some(share) }
-  }
 }
 
 proof fn same_items(entities: Set<EntityId>, others: Set<EntityId>) {
