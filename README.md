@@ -65,20 +65,33 @@ It holds up to 500,000 entities, a reported figure can be up to 100 billion, and
 
 ## What's proved and what's tested
 
-**Proved** for any one change, given what its parties carry just before it, for each year's payroll and losses:
-- After an acquisition or a merger, the successor inherits exactly the sum of its predecessors'.
-- After a new start, it inherits nothing.
-- After a partial sale, each successor inherits its stated share, to within less than a cent.
-- Together the parties carry exactly as much afterward as before, apart from what a new start drops. So the change counts nothing twice.
+The server saves what each change left each of its parties with, in a table called the ledger, and answers queries from that.
 
-Finding what the parties carry before a change, and putting the result in the ledger and in a response, are only tested. So is the rest:
-- Random changes, corrections and reports give the same figures and refusals as a plain model, on every date that it has and after a restart.
-- For every rule, a correction is made whole or not at all, and kept if it was acknowledged, through a simulated SIGTERM, crash, power failure, full disk or failed sync.
+**Proved,** for each year's payroll and losses:
+- What an entity carries into a change, or on a date, is what its latest change left it with, plus its own years that have begun since. Each own year enters just once, at the entity's first change after that year began, so none is counted twice or lost between two changes.
+- A ledger is *right* if it has nothing but the stored changes' entries, and each change, starting from what its parties carry into it, keeps these rules:
+  - After an acquisition or a merger, the successor inherits exactly the sum of its predecessors'.
+  - After a new start, it inherits nothing.
+  - After a partial sale, each successor inherits its stated share, to within less than a cent.
+  - A predecessor keeps only its stated share, and a successor adds to what it had.
+  - Together the parties carry exactly as much afterward as before, apart from what a new start drops.
+- Every write that starts from a right ledger leaves a right one, so no successor is left stale. That covers routes that are added later: the rebuild isn't theirs to call, and one that could spoil the ledger fails `stet prove`.
+- Replaying all the changes, as the server does when it starts, gives a right ledger whatever was there before.
+
+The proofs are about calls that return, and take the store's tables on trust. They stop short of the following, which is **only tested:**
+- Which successor gets a partial sale's odd cent. So rules 4 and 5 in NOTES.md are proved up to the choice of those cents. Random writes of several edits each give exactly the ledger that's built from nothing.
+- That the total over a whole history is what was reported, less what new starts dropped. The proof is of each change and each own year in it.
+- That a route accepts a valid request and stores what it was sent, and that a response shows what's in the ledger. Random changes, corrections and reports give the same `carried`, `inherited` and refusals as a plain model, on every date that it has and after a restart. They include mergers of up to five, and up to five shares with two decimals.
+- That a start does replay the changes, and saves and logs what it mends, whether entries were wrong, missing or left over.
+- Shutdowns. Under every rule, a corrected rule, a date moved past another change, a withdrawal and a late report of a predecessor's year are each made whole or not at all, and kept if they were acknowledged. That's through a simulated SIGTERM, crash, power failure, full disk or failed sync.
 - Writes that race, the log's lines, and the need for a token.
-- The built server handles a chain of 500 sales and a 5,000-way split and merger.
+- That the built server handles a chain of 500 sales and a 5,000-way split and merger.
 
-**Checked at run time:** every write is checked for the three conflicts above, and a sum that overflowed would fail the request, though the limits leave no way to reach that. At each start the server replays every stored change, and mends and logs any experience that comes out differently.
+**Checked at run time:**
+- Every write is checked for the three conflicts above.
+- The proofs rest on two checks of the store's answers, which would fail the request: that the entries found on either side of a change or a date are on those sides, and that the list of a write's edits is complete.
+- A sum that overflowed would fail the request too, though the limits leave no way to reach that.
 
 ## The code
 
-src/transfer.stet has what each rule does, with its claims, and src/ledger.stet replays the changes in order. src/state.stet has the stored data, and the `_routes` files have the API.
+src/state.stet has the stored data and the rules on every write, and the `_routes` files have the API. src/transfer.stet has what each rule does, and src/carried.stet finds what an entity carries. At the end of a write, src/edits.stet finds what it changed, and src/ledger.stet replays the changes that this affects. src/built.stet defines a right ledger, and src/proofs/ has the lemmas.
