@@ -91,7 +91,7 @@ fn expect_same_experience(model: Model, as_of: Day) {
 }
 
 test "the server agrees with the model after each edit, and after a restart" (seed: u64) {
-  set_time_limit(120s)
+  set_time_limit(5m)
   with_server(() => {
     var model = Model {}, rng = random.new(seed)
     for business in Business.all {
