@@ -6,30 +6,48 @@ import server/saved_state
 import server/scenarios { checkpoint, kill, start }
 import ./experience { Figures, Year }
 import ./main
-import ./ownership { Change, Handover }
+import ./ownership { Change, Handover, PartialSale, Terms }
 import ./scenes { carried, rebuilds_logged, token }
 import ./state { database, Entity, State }
 
 with scenarios
 
-const years: List<Year> = List.filled_by(300, i => 1900 + i)
-const owners = 8_000
+// In `long`, each owner sells to the next. In `wide`, the first is divided among all the others, so
+// that a single change has all the entries. Either ledger is over the store's usual 64 MiB.
+table History | buyers: Int | last_buyer_gets: Str {
+  long        | 8_000       | "100000000000.00"
+  wide        | 10_000      | "10000000.00"
+}
 
-// Each owner sells to the next.
-fn add_history(edit state: State) {
-  date = Date { year: 2200, month: 1, day: 1 }
-  for n in 0..=owners { state.entities.insert("e{n}", Entity { name: "A business" }) }
-  for n in 0..owners {
-    terms = Handover { predecessor: "e{n}", successor: "e{n + 1}" }
-    state.changes.insert(n.zero_pad(5), Change { date, terms: :acquisition(terms) })
+const years: List<Year> = List.filled_by(300, i => 1900 + i)
+
+fn History.terms(self) -> List<Terms> {
+  match self {
+    :long => List.filled_by(@buyers, n => {
+      :acquisition(Handover { predecessor: "e{n}", successor: "e{n + 1}" })
+    })
+    :wide => [
+      :partial_sale(PartialSale {
+        predecessor: "e0",
+        shares: Map.of_pairs(List.filled_by(@buyers, n => ("e{n + 1}", 0.01))),
+      }),
+    ]
   }
 }
 
-// Saves the history with no ledger. The figures come last, so that these writes are all small.
-fn save_without_ledger() {
+fn History.add_to(self, edit state: State) {
+  for n in 0..=@buyers { state.entities.insert("e{n}", Entity { name: "A business" }) }
+  for n, terms in @terms() {
+    date = Date { year: 2200, month: 1, day: 1 }
+    state.changes.insert(n.zero_pad(5), Change { date, terms })
+  }
+}
+
+// The figures come last, so that these writes are all small.
+fn History.save_without_ledger(self) {
   most = Figures { payroll: 100_000_000_000, losses: 100_000_000_000 }
   with saved_state.Store = database.open() {
-    database.change(rules.no_caller(), (state, _) => add_history(edit state))
+    database.change(rules.no_caller(), (state, _) => @add_to(edit state))
     database.change(rules.no_caller(), (state, _) => state.ledger.clear())
     database.change(rules.no_caller(), (state, _) => {
       _ = state.entities.update("e0", entity => entity.own = Map.of(years, year => (year, most)))
@@ -39,23 +57,28 @@ fn save_without_ledger() {
   }
 }
 
-// With UNBUILT set, this first saves that history.
+// If UNBUILT names a history, this first saves it.
 fn main_after_saving() -> u8 {
-  if Env.get("UNBUILT") is not none {
-    save_without_ledger() catch _ { return 1 }
+  if History.from_name(Env.get("UNBUILT") else "") is some(history) {
+    history.save_without_ledger() catch _ { return 1 }
   }
 
   main.main()
 }
 
-test "a start rebuilds a ledger of over 64 MiB" {
+test "a start rebuilds and saves the whole ledger, however long or wide the history" {
   set_time_limit(5m)
+  history = each(History.all)
+  figure = history.last_buyer_gets
   scenarios.run(main_after_saving, settings: ["ANALYST_TOKENS=ann:{token}"], () => {
-    kill()
-    since = checkpoint()
-    start(["UNBUILT=1"])
-    expect carried("e{owners}", "2200-01-01")
-      == years.map(year => "{year} 100000000000.00 100000000000.00").join(", ")
-    expect rebuilds_logged(since).count(line => line.ends_with("cause=startup")) == owners + 1
+    // The first start rebuilds every entity, so the second has nothing to mend.
+    for (unbuilt, mended) in [(history.name, history.buyers + 1), ("none", 0)] {
+      kill()
+      since = checkpoint()
+      start(["UNBUILT={unbuilt}"])
+      expect carried("e{history.buyers}", "2200-01-01")
+        == years.map(year => "{year} {figure} {figure}").join(", ")
+      expect rebuilds_logged(since).count(line => line.ends_with("cause=startup")) == mended
+    }
   })
 }
