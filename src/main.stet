@@ -29,9 +29,13 @@ pub fn main() {
   analysts = config.tokens_from_env("ANALYST_TOKENS")
   http_config = http.Config { max_body: 65_536, logged_params: ["id"] }
 
+  // A start may have to save the whole ledger in one change. A request's writes are still bounded,
+  // by its limits on memory and CPU time.
+  store_options = saved_state.Options { max_change_bytes: system.no_limit }
+
   // Check the settings first, since opening the data may upgrade it, and that can't be undone.
   http_config.validate(host)
-  with saved_state.Store = database.open() {
+  with saved_state.Store = database.open(store_options) {
     rebuilds.at_startup()
     cores.each(config.core_count(port), _ => {
       http.serve(

@@ -35,18 +35,23 @@ fn cause(before: State, after: State, made: Edits) -> LogLine {
 }
 
 // Replays every stored change. That should give the ledger that was saved, unless another build
-// wrote it, so it's tried on a copy and only saved if it's different.
+// wrote it, so it's only saved if it's different.
 pub fn at_startup() {
-  var trial = copy database.state().value
-
-  // allow(lost-edit): this is a dry run.
-  if not ledger.rebuild_all(edit trial).is_empty() {
+  if needs_mending(database.state()) {
     database.change(rules.no_caller(), (state, tx) => {
       log(edit tx, ledger.rebuild_all(edit state), "cause=startup")
     })
   }
 
-  logging.info("replayed the stored changes", [("changes", "{trial.changes.size()}")])
+  logging.info("replayed the stored changes", [("changes", "{database.state().changes.size()}")])
+}
+
+// Its copy may grow as large as the whole ledger, and is freed before the real one is built.
+fn needs_mending(state: State) -> Bool {
+  var trial = copy state
+
+  // allow(lost-edit): this is a dry run.
+  not ledger.rebuild_all(edit trial).is_empty()
 }
 
 // A transaction may run twice or be refused, so these lines wait until it has been saved.
