@@ -62,6 +62,18 @@ test "a change or a year that's entered late reaches the successors down the lin
   })
 }
 
+test "a year that's reported as zeros is passed on, unlike one that isn't reported" {
+  with_server(() => {
+    for id in ["a", "b"] { add_entity(id) }
+    _ = add_change(acquisition("2022-01-01", "a", "b"))
+    expect report("a", 2020, "0", "0").status() == 200
+    expect carried("b", "2022-01-01") == "2020 0.00 0.00"
+    expect years_at(experience_of("b", "2022-01-01"), "inherited.0.years") == "2020 0.00 0.00"
+    expect analyst().delete("/entities/a/years/2020").status() == 204
+    expect carried("b", "2022-01-01") == ""
+  })
+}
+
 test "a restart rebuilds the same experience, even on a full disk" {
   with_server(() => {
     for id in ["a", "b", "c"] { add_entity(id, [(2020, "10.01", "1")]) }

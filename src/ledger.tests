@@ -1,6 +1,6 @@
-// What the proofs leave out: that the odd cents come out the same however the ledger was built, and
-// that the experience of all the entities together adds up. The records needn't fit together, and a
-// write may edit several, as no route does yet.
+// What the proofs leave out: that the odd cents and the years of zeros come out the same however
+// the ledger was built, and that the experience of all the entities together adds up. The records
+// needn't fit together, and a write may edit several, as no route does yet.
 import random
 import time { Date }
 import ./experience { Dollars, Figures, cents }
@@ -42,13 +42,14 @@ fn random_terms(edit rng: random.Rng) -> Terms {
   }
 }
 
+fn random_figures(edit rng: random.Rng) -> Figures {
+  if rng.below(4) == 0 { return Figures { payroll: 0, losses: 0 } }
+  Figures { payroll: Dollars.units(rng.below(100_000)), losses: Dollars.units(rng.below(5)) }
+}
+
 fn random_edit(edit state: State, edit rng: random.Rng) {
   (id, entity, year) = ("change-{rng.below(6)}", pick(edit rng, ids), pick(edit rng, years))
-  figures = Figures {
-    payroll: Dollars.units(rng.below(100_000)),
-    losses: Dollars.units(rng.below(5)),
-  }
-
+  figures = random_figures(edit rng)
   date = pick(edit rng, dates)
   match rng.below(8) {
     0 | 1 => _ = state.entities.update(entity, row => row.own[year] = figures)
