@@ -31,6 +31,22 @@ test "changes outlast a crash, and are listed by date and then as they were reco
   })
 }
 
+test "changes are listed in pages, which may end part-way through a date" {
+  with_server(() => {
+    for id in ["a", "b", "c", "d"] { add_entity(id) }
+    last = add_change(acquisition("2024-01-01", "a", "d"))
+    first = add_change(acquisition("2023-01-01", "b", "d"))
+    second = add_change(acquisition("2023-01-01", "c", "d"))
+
+    var from = ""
+    for id in [first, second, last] {
+      page = analyst().get("/changes?limit=1&from={from}")
+      expect page.int_at("changes.size") == 1 and page.text_at("changes.0.id") == id
+      if id == last { expect page.json_at("next") == "null" } else { from = page.text_at("next") }
+    }
+  })
+}
+
 test "a malformed change is refused" {
   with_server(() => {
     for id in ["a", "b", "c"] { add_entity(id) }
