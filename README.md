@@ -42,7 +42,7 @@ Record that Bolt bought Acme, and ask what Bolt carries:
 | `PUT`, `DELETE /changes/:id` | Corrects a change by replacing it, or withdraws it |
 | `GET /healthz` | Says whether it's serving. Only this route needs no token |
 
-A list takes `limit` (50, and at most 200) and `from`, which is the `next` of the page before. A write that repeats an `idempotency-key` header is done only once.
+A list takes `limit` (50, and at most 200) and `from`, which is the `next` of the page before. A write that repeats an `idempotency-key` header within a day is done only once.
 
 A change has a `date`, a `rule` and that rule's fields:
 
@@ -59,9 +59,11 @@ A predecessor ends on the change's date, unless it keeps a share. A write that w
 - `change_after_end`: it would take part in a change after it ends, as by being sold twice.
 - `year_after_end`: it would have figures for a year that begins on or after the day that it ends.
 
-Every write rebuilds the successors that it affects, in the same transaction, and then logs each entity that it rebuilt, as in `info: rebuilt entity=bolt cause=corrected change=…`. A crash just after the save can lose those lines.
+Every write rebuilds the successors that it affects, in the same transaction, and then logs each entity that it rebuilt, as in `info: rebuilt entity=bolt cause=corrected change=…`. Those lines can be lost, in a crash just after the save or if whatever reads the log falls behind.
 
-It holds up to 500,000 entities, a reported figure can be up to 100 billion, and a request's body up to 64 KiB. A write that needs more than about a second of CPU time, or 256 MiB, is refused and changes nothing. That's enough to rebuild a chain of about 50,000 changes with ten years each.
+It holds up to 500,000 entities, a reported figure can be up to 100 billion, and a request's body up to 64 KiB. A write that needs more than about a second of CPU time, or 256 MiB, is refused and changes nothing. That's enough to rebuild a chain of about 50,000 changes with ten years each, or fewer if they have more parties or years. A query is refused too if its answer is too large to send, as it is for an entity that has inherited 300 years 10,000 times.
+
+A start replays every change, and mends the saved experience if that's different, as after a release that changes a rule. It needs room for that: if the disk is full, or the memory limit (`STET_MEMORY`) can't hold the old experience beside the new, it says so and exits with 1. Give it more, and start it again.
 
 ## What's proved and what's tested
 
@@ -79,10 +81,10 @@ The server saves what each change left each of its parties with, in a table call
 - Replaying all the changes, as the server does when it starts, gives a right ledger whatever was there before.
 
 The proofs are about calls that return, and take the store's tables on trust. They stop short of the following, which is **only tested:**
-- Which successor gets a partial sale's odd cent. So rules 4 and 5 in NOTES.md are proved up to the choice of those cents. Random writes of several edits each give exactly the ledger that's built from nothing.
+- Which successor gets a partial sale's odd cent, and whether a year of zeros is listed. So rules 4 and 5 in NOTES.md are proved apart from those two things. Random writes of several edits each give exactly the ledger that's built from nothing.
 - That the total over a whole history is what was reported, less what new starts dropped. The proof is of each change and each own year in it.
 - That a route accepts a valid request and stores what it was sent, and that a response shows what's in the ledger. Random changes, corrections and reports give the same `carried`, `inherited` and refusals as a plain model, on every date that it has and after a restart. They include mergers of up to five, and up to five shares with two decimals.
-- That a start does replay the changes, and saves and logs what it mends, whether entries were wrong, missing or left over.
+- That a start does replay the changes, and saves and logs what it mends, whether entries were wrong, missing or left over. That includes a whole ledger of over 64 MiB.
 - Shutdowns. Under every rule, a corrected rule, a date moved past another change, a withdrawal and a late report of a predecessor's year are each made whole or not at all, and kept if they were acknowledged. That's through a simulated SIGTERM, crash, power failure, full disk or failed sync.
 - Writes that race, the log's lines, and the need for a token.
 - That the built server handles a chain of 500 sales and a 5,000-way split and merger.
