@@ -7,6 +7,7 @@ import server/verbs { Verbs }
 import ./carried
 import ./experience { YearView }
 import ./ownership { EntityId, Terms }
+import ./queries
 import ./state { database, State }
 
 pub fn add_routes(edit router: http.Router<Text>) {
@@ -31,6 +32,7 @@ data Inheritance is Json {
 }
 
 fn show(_: SignedIn<Text>, request: Request, id: EntityId, query: AsOf) -> ExperienceView {
+  queries.check_parameters(request, ["as_of"])
   as_of = query.as_of else time.date(Clock.now())
   database.read(request, state => {
     if not state.entities.has(id) { fail error.not_found() }

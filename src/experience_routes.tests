@@ -95,3 +95,21 @@ test "the date is today unless it's given, and the entity has to be registered" 
     expect experience_of("b", "2027-01-01").status() == 404
   })
 }
+
+test "an unknown or empty parameter is refused" {
+  with_server(() => {
+    add_entity("a")
+    refused = [
+      "asof=2024-07-01", "as_of=", "as_of", "=2024-07-01", "AS_OF=2024-07-01",
+      "as_of=2024-07-01&as_of=", "as_of=2024-07-01&first_year=2023",
+    ]
+
+    for query in refused {
+      expect analyst().get("/entities/a/experience?{query}").status() == 400
+    }
+
+    for query in ["", "as_of=2024-07-01&", "as%5Fof=2024%2D07%2D01"] {
+      expect analyst().get("/entities/a/experience?{query}").status() == 200
+    }
+  })
+}
