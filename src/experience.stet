@@ -141,7 +141,7 @@ pub spec fn is_share(part: Int, whole: Int, weight: Int, total_weight: Int) -> B
   -total_weight < part * total_weight - whole * weight < total_weight
 }
 
-fn split_amount(amount: Dollars, weights: [Int]) -> List<Dollars> {
+pub fn split_amount(amount: Dollars, weights: [Int]) -> List<Dollars> {
   amount.split_by_weights(weights) else panic("no weight is negative, and one is positive")
 }
 
