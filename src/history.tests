@@ -1,0 +1,49 @@
+import json
+import ./ledger
+import ./ownership { Terms }
+import ./scenes { acquisition, merger, new_start, partial_sale }
+import ./state { Entity }
+
+fn day(text: Str) -> Date { json.decode<Date>(json.quote(text)) }
+
+// Stores these changes under their ids, and registers their parties.
+fn records(changes: [(Text, Text)]) -> State {
+  var state = State {}
+  for (id, body) in changes {
+    terms = json.decode<Terms>(body)
+    state.changes.insert(id, Change { date: day(json.parse(body).at("date").text()), terms })
+    for party in terms.parties() { state.entities.put(party, Entity { name: "A business" }) }
+  }
+
+  _ = ledger.rebuild_all(edit state)
+  state
+}
+
+// Its changes, and then its sources.
+fn History.outline(self) -> Text {
+  "{@changes.map(change => change.0).join(" ")} | {@own.keys().sorted().join(" ")}"
+}
+
+fn sample() -> State {
+  records([
+    ("old", acquisition("2020-01-01", "older", "a")),
+    ("sale", partial_sale("2021-01-01", "a", [("a", 50), ("b", 25), ("rival", 25)])),
+    ("rivals", acquisition("2020-06-01", "other", "rival")),
+    ("later", acquisition("2022-01-01", "newer", "a")),
+    ("failed", acquisition("2021-01-01", "failing", "closed")),
+    ("reopened", new_start("2022-01-01", "closed", "b")),
+    ("partners", acquisition("2022-01-01", "small", "c")),
+    ("merger", merger("2023-01-01", ["b", "c"], "d")),
+    ("future", acquisition("2030-01-01", "rival", "d")),
+  ])
+}
+
+test "an entity's past leaves out other buyers, later changes and what a new start dropped" {
+  expect behind(sample(), "d", day("2023-01-01"), 1900).outline()
+    == "old sale partners merger | a b c d older small"
+  expect behind(sample(), "d", day("2022-12-31"), 1900).outline() == " | d"
+}
+
+test "an entity's past leaves out the changes from before the first year began" {
+  expect behind(sample(), "d", day("2023-01-01"), 2021).outline() == "partners merger | b c d small"
+}
