@@ -8,6 +8,8 @@ pub type Amount = Dollars where 0 <= it
 
 pub data Figures is Json { payroll: Amount, losses: Amount }
 
+pub const zeros = Figures { payroll: 0, losses: 0 }
+
 // A year that isn't listed has no payroll and no losses.
 pub type Experience = Map<Year, Figures>
 
@@ -39,7 +41,7 @@ pub fn add(edit total: Experience, more: Experience) {
           + if _rest.has(year) { 0 } else { cents(more, year, measure) }
     }
 
-    so_far = total.get(added_year) else Figures { payroll: 0, losses: 0 }
+    so_far = total.get(added_year) else zeros
     total[added_year] = Figures {
       payroll: so_far.payroll + figures.payroll,
       losses: so_far.losses + figures.losses,

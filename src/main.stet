@@ -11,6 +11,7 @@ import server/saved_state
 import ./change_routes
 import ./entity_routes
 import ./experience_routes
+import ./lineage_routes
 import ./rebuilds
 import ./refusals
 import ./state { database }
@@ -19,6 +20,7 @@ fn add_routes(edit router: http.Router<Text>) {
   entity_routes.add_routes(edit router)
   change_routes.add_routes(edit router)
   experience_routes.add_routes(edit router)
+  lineage_routes.add_routes(edit router)
   router.health("/healthz", () => true)
 }
 

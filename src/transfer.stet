@@ -232,8 +232,7 @@ fn share_out(whole: Experience, shares: Shares) -> Holdings {
     }
   }
 
-  // An odd cent goes by id, so that it doesn't matter in which order the shares were written.
-  entries = shares.entry_list().sorted_by(entry => entry.key[..])
+  entries = in_id_order(shares)
   parts = experience.split(whole, entries.map(entry => entry.value.units))
   var holdings = Holdings()
   for done, entry in entries {
@@ -247,4 +246,9 @@ fn share_out(whole: Experience, shares: Shares) -> Holdings {
   }
 
   holdings
+}
+
+// An odd cent goes by id, so that it doesn't matter in which order the shares were written.
+pub fn in_id_order(shares: Shares) -> List<MapEntry<EntityId, Share>> {
+  shares.entry_list().sorted_by(entry => entry.key[..])
 }

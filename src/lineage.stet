@@ -1,0 +1,112 @@
+// Says whose history an entity carries. Nothing about that is saved: each query replays the changes
+// that it depends on, so it's never stale, and it adds nothing to the cost of a write.
+import error
+import json { Json }
+import time { Date }
+import ./carried
+import ./experience { Amount, Dollars, Experience, Figures, Measure, Year, YearView, cents }
+import ./history { History }
+import ./ownership { EntityId }
+import ./pool { Lot, Pool }
+import ./spread
+import ./state { ChangeId, State }
+import ./trails { Trail, Trails }
+
+pub data Question { entity: EntityId, as_of: Date, first_year: Year, last_year: Year }
+
+pub data Sources is Json { entity: Text, as_of: Date, sources: List<Item>, total: Figures }
+
+pub data Item is Json {
+  entity: Text,
+  name: Text,
+  through: List<ChangeId>,
+  years: List<YearView>,
+  total: Figures,
+}
+
+pub fn sources(state: State, question: Question) -> Sources {
+  Question { entity, as_of, .. } = question
+  whole = question.listed(carried.on_date(state, entity, as_of))
+  first_year = whole.keys().min()
+    else return Sources { entity, as_of, sources: [], total: total_of(whole) }
+  past = history.behind(state, entity, as_of, first_year)
+  var trails = Trails(), tallies = Map<EntityId, Tally>()
+  for year, _ in whole {
+    for measure in Measure.all {
+      lots = spread.follow(past, year, measure, edit trails).held.get(entity) else Pool()
+      for source, lot in lots {
+        tallies.get_or_insert(source, Tally {}).add(year, measure, lot)
+      }
+    }
+  }
+
+  items = list_items(state, past, trails, tallies)
+  check_sum(items.map(item => item.years), whole)
+  Sources { entity, as_of, sources: items, total: total_of(whole) }
+}
+
+// The years that are in the rating period, have begun, and aren't all zeros.
+fn Question.listed(self, years: Experience) -> Experience {
+  years.filter((year, figures) => {
+    @first_year <= year <= min(@last_year, @as_of.year) and figures != experience.zeros
+  })
+}
+
+// The lots that make up one item of an answer.
+data Tally { years: Experience = Map(), trails: Set<Trail> = Set() }
+
+fn Tally.add(edit self, year: Year, measure: Measure, lot: Lot) {
+  edit figures = @years.get_or_insert(year, experience.zeros)
+  match measure {
+    :payroll => figures.payroll += lot.amount
+    :losses => figures.losses += lot.amount
+  }
+
+  @trails.add(lot.trail)
+}
+
+fn list_items(
+  state: State,
+  past: History,
+  trails: Trails,
+  tallies: Map<EntityId, Tally>,
+) -> List<Item> {
+  tallies
+    .map((entity, tally) => Item {
+      entity,
+      name: state.entities.read(entity, row => row.name) else panic("its entities are registered"),
+      through: trails.steps(tally.trails).map(step => past.changes[step].0),
+      years: experience.view(tally.years),
+      total: total_of(tally.years),
+    })
+    .sorted_by(item => item.entity[..])
+}
+
+// Rule 7. It's better to fail than to give a rater a breakdown that doesn't add up.
+fn check_sum(parts: [List<YearView>], whole: Experience) {
+  var sum = Experience()
+  for part in parts {
+    experience.add(edit sum, Map.of(part, row => {
+      (row.year, Figures { payroll: row.payroll, losses: row.losses })
+    }))
+  }
+
+  if sum != whole { panic("the parts add up to the whole") }
+}
+
+// Any one year fits in an Amount, but the sum of many may not.
+fn total_of(years: Experience) -> Figures {
+  var total = experience.zeros
+  for _, figures in years {
+    total = Figures {
+      payroll: total.payroll.checked_add(figures.payroll) else fail too_large(),
+      losses: total.losses.checked_add(figures.losses) else fail too_large(),
+    }
+  }
+
+  total
+}
+
+pub fn too_large() -> error.Error {
+  error.new(422, "this query is too large, so ask for fewer years", code: "query_too_large")
+}

@@ -1,0 +1,34 @@
+// The route that says whose history an entity carries.
+import error
+import time { Date }
+import server/http { Request, Response, SignedIn }
+import server/verbs { Verbs }
+import ./experience { Year }
+import ./lineage { Question }
+import ./ownership { EntityId }
+import ./queries
+import ./state { database }
+
+pub fn add_routes(edit router: http.Router<Text>) {
+  router.read("GET /entities/:id/sources", show_sources)
+}
+
+data RatingQuery is http.Query { as_of: Date?, first_year: Year = 1900, last_year: Year = 2199 }
+
+fn read_question(request: Request, entity: EntityId, query: RatingQuery) -> Question {
+  queries.check_parameters(request, ["as_of", "first_year", "last_year"])
+  RatingQuery { as_of, first_year, last_year } = query
+  if first_year > last_year {
+    fail error.bad_request("first_year can't be after last_year")
+  }
+
+  Question { entity, as_of: as_of else time.date(Clock.now()), first_year, last_year }
+}
+
+fn show_sources(_: SignedIn<Text>, request: Request, id: EntityId, query: RatingQuery) -> Response {
+  question = read_question(request, id, query)
+  database.read(request, state => {
+    if not state.entities.has(id) { fail error.not_found() }
+    http.json_of(200, lineage.sources(state, question))
+  })
+}

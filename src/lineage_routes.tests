@@ -1,0 +1,152 @@
+import json
+import server/scenarios { Reply, anonymous }
+import ./experience { Figures }
+import ./lineage { Item }
+import ./scenes {
+  acquisition, add_change, add_entity, analyst, carried, merger, new_start, partial_sale, report,
+  with_server,
+}
+
+with scenarios
+
+fn sources(id: Str, query: Str) -> Reply { analyst().get("/entities/{id}/sources?{query}") }
+
+// The letters that these tests call changes by, under the changes' ids.
+type Letters = Map<Text, Text>
+
+fn record(edit letters: Letters, letter: Str, change: Str) { letters[add_change(change)] = letter }
+
+fn brief(total: Figures) -> Text {
+  "{total.payroll.text().without_trailing_zeros()}/{total.losses.text().without_trailing_zeros()}"
+}
+
+// Shortens an answer to the form "acme [S M] 100/5, bolt [M] 20/0 = 120/5".
+fn outline(reply: Reply, letters: Letters, list: Str = "sources") -> Text {
+  items = json.decode<List<Item>>(reply.json_at(list)).map(item => {
+    "{item.entity} [{item.through.map(id => letters[id]).join(" ")}] {brief(item.total)}"
+  })
+
+  "{items.join(", ")} = {brief(json.decode<Figures>(reply.json_at("total")))}"
+}
+
+fn sell_acme_and_merge_bolt() -> Letters {
+  add_entity("acme", [(2022, "400000", "10000"), (2023, "500000", "90000")])
+  add_entity("bolt", [(2023, "200000", "0")])
+  add_entity("core", [(2023, "100000", "5000")])
+  add_entity("dune")
+  for (id, name) in [("acme", "Acme Tools"), ("bolt", "Bolt"), ("core", "Core")] {
+    expect analyst().put("/entities/{id}", json.object().put("name", name).finish()).status() == 200
+  }
+
+  var letters = Letters()
+  record(edit letters, "S", partial_sale("2024-01-01", "acme", [("acme", 70), ("bolt", 30)]))
+  record(edit letters, "M", merger("2024-07-01", ["bolt", "core"], "dune"))
+  letters
+}
+
+fn with_letters(body: Str, letters: Letters) -> Text {
+  var text = Text(body)
+  for id, letter in letters { text = text.replace(id, letter) }
+  text
+}
+
+test "sources name everyone whose history an entity carries, and the changes that brought it" {
+  with_server(() => {
+    letters = sell_acme_and_merge_bolt()
+    expect with_letters(sources("dune", "as_of=2024-07-01").body, letters)
+      == `{"entity":"dune","as_of":"2024-07-01","sources":[`
+        + `{"entity":"acme","name":"Acme Tools","through":["S","M"],`
+        + `"years":[{"year":2022,"payroll":120000.00,"losses":3000.00},`
+        + `{"year":2023,"payroll":150000.00,"losses":27000.00}],`
+        + `"total":{"payroll":270000.00,"losses":30000.00}},`
+        + `{"entity":"bolt","name":"Bolt","through":["M"],`
+        + `"years":[{"year":2023,"payroll":200000.00,"losses":0.00}],`
+        + `"total":{"payroll":200000.00,"losses":0.00}},`
+        + `{"entity":"core","name":"Core","through":["M"],`
+        + `"years":[{"year":2023,"payroll":100000.00,"losses":5000.00}],`
+        + `"total":{"payroll":100000.00,"losses":5000.00}}],`
+        + `"total":{"payroll":570000.00,"losses":35000.00}}`
+  })
+}
+
+test "sources go by the date and the rating period" {
+  with_server(() => {
+    letters = sell_acme_and_merge_bolt()
+    expect outline(sources("dune", "as_of=2024-06-30"), letters) == " = 0/0"
+    expect outline(sources("bolt", "as_of=2024-06-30"), letters)
+      == "acme [S] 270000/30000, bolt [] 200000/0 = 470000/30000"
+    expect outline(sources("bolt", "as_of=2024-07-01"), letters) == " = 0/0"
+    expect outline(sources("dune", "as_of=2024-07-01&last_year=2022"), letters)
+      == "acme [S M] 120000/3000 = 120000/3000"
+    expect sources("dune", "").text_at("as_of") == "2027-03-01"
+  })
+}
+
+fn merge_and_halve() -> Letters {
+  for id in ["p", "q", "r"] { add_entity(id, [(2023, "100000000000", "100.01")]) }
+  for id in ["x", "y", "z", "w"] { add_entity(id) }
+  var letters = Letters()
+  record(edit letters, "K", merger("2024-01-01", ["p", "q"], "r"))
+  record(edit letters, "L", partial_sale("2024-02-01", "r", [("y", 50), ("x", 50)]))
+  letters
+}
+
+test "a sale's odd cents are drawn from the sources, and come together again in a merger" {
+  with_server(() => {
+    var letters = merge_and_halve()
+    expect carried("x", "2024-02-01") == "2023 150000000000.00 150.02"
+    expect outline(sources("x", "as_of=2024-02-01"), letters)
+      == "p [K L] 50000000000/50.01, q [K L] 50000000000/50.01, r [L] 50000000000/50"
+        + " = 150000000000/150.02"
+    expect outline(sources("y", "as_of=2024-02-01"), letters)
+      == "p [K L] 50000000000/50, q [K L] 50000000000/50, r [L] 50000000000/50.01"
+        + " = 150000000000/150.01"
+
+    record(edit letters, "J", merger("2024-03-01", ["x", "y"], "z"))
+    record(edit letters, "V", new_start("2024-04-01", "z", "w"))
+    expect outline(sources("z", "as_of=2024-03-01"), letters)
+      == "p [K L J] 100000000000/100.01, q [K L J] 100000000000/100.01, r [L J] 100000000000/100.01"
+        + " = 300000000000/300.03"
+    expect outline(sources("w", "as_of=2024-04-01"), letters) == " = 0/0"
+  })
+}
+
+test "a change is listed only if it moved some of the listed cents" {
+  with_server(() => {
+    add_entity("a", [(2021, "0", "0"), (2022, "0.01", "0"), (2023, "10", "0")])
+    for id in ["b", "c"] { add_entity(id) }
+    var letters = Letters()
+    record(edit letters, "S", partial_sale("2023-01-01", "a", [("a", 60), ("b", 40)]))
+    record(edit letters, "B", acquisition("2024-01-01", "b", "c"))
+    record(edit letters, "A", acquisition("2024-01-01", "a", "c"))
+    expect outline(sources("c", ""), letters) == "a [S A] 10.01/0 = 10.01/0"
+    expect sources("c", "").int_at("sources.0.years.size") == 2
+    expect outline(sources("c", "first_year=2023"), letters) == "a [A] 10/0 = 10/0"
+    expect outline(sources("c", "last_year=2021"), letters) == " = 0/0"
+  })
+}
+
+test "a bad parameter, an unknown entity and a stranger are refused" {
+  with_server(() => {
+    add_entity("a")
+    refused = [
+      "first_year=2024&last_year=2023",
+      "first_year=1899",
+      "last_year=2200",
+      "last_year=soon",
+      "first_year=",
+      "asof=2024-07-01",
+      "as_of=",
+      "as_of=2027-02-30",
+    ]
+
+    for route in ["sources"] {
+      path = "/entities/a/{route}"
+      for query in refused { expect analyst().get("{path}?{query}").status() == 400 }
+      expect analyst().get("{path}?first_year=1900&last_year=1900").status() == 200
+      expect analyst().get("{path}?first_year=2199&last_year=2199").status() == 200
+      expect analyst().get("/entities/b/{route}").status() == 404
+      expect anonymous().get(path).status() == 401
+    }
+  })
+}
