@@ -1,13 +1,14 @@
-// Finds the part of the records that a query about one entity's sources depends on. It follows the
+// Finds the part of the records that a query for sources or holders depends on. It follows the
 // ledger's keys from one change to the next, so it never looks at unrelated history.
 import time { Date }
+import ./carried
 import ./experience { Experience, Year }
 import ./ownership { Change, EntityId, began_before }
 import ./state { ChangeId, State }
 import ./timeline { EntryKey }
 
 // `changes` are in order of effect, and `own` has what the sources that matter reported.
-pub data History { changes: List<(ChangeId, Change)>, own: Map<EntityId, Experience> }
+pub data History { changes: List<(ChangeId, Change)> = [], own: Map<EntityId, Experience> = Map() }
 
 // All that decides what an entity carries on a date, for the years from `first_year` on.
 pub fn behind(state: State, entity: EntityId, as_of: Date, first_year: Year) -> History {
@@ -16,12 +17,22 @@ pub fn behind(state: State, entity: EntityId, as_of: Date, first_year: Year) -> 
   search.finish(state)
 }
 
+// All that decides where an entity's own years, from `first_year` on, are on a date.
+pub fn ahead(state: State, entity: EntityId, as_of: Date, first_year: Year) -> History {
+  var search = Search { first_year, sources: Set.of([entity]) }
+  search.go_forward(state, carried.taker_of(state.ledger, entity, first_year), as_of)
+  search.finish(state)
+}
+
 type Search {
   first_year: Year,
   sources: Set<EntityId>,
   // The changes whose predecessors have their whole past in the history.
   explained: Set<ChangeId> = Set(),
-  visited: Set<EntryKey> = Set(),
+  // The changes whose successors have been followed.
+  followed: Set<ChangeId> = Set(),
+  gone_back: Set<EntryKey> = Set(),
+  gone_forward: Set<EntryKey> = Set(),
 }
 
 // Adds the changes that made up what an entity carries after this entry.
@@ -30,8 +41,8 @@ fn Search.go_back(edit self, state: State, latest: EntryKey?) {
   while waiting.pop() is some(next) {
     key = next else continue
     (_, date, id) = key
-    if not began_before(@first_year, date) or @visited.has(key) { continue }
-    @visited.add(key)
+    if not began_before(@first_year, date) or @gone_back.has(key) { continue }
+    @gone_back.add(key)
     waiting.push(timeline.around_change(state.ledger, key).previous)
     if @explained.has(id) { continue }
     terms = stored(state, id).terms
@@ -44,8 +55,34 @@ fn Search.go_back(edit self, state: State, latest: EntryKey?) {
   }
 }
 
+// Adds the changes that pass on what an entity carries into this entry, wherever that goes.
+fn Search.go_forward(edit self, state: State, first: EntryKey?, as_of: Date) {
+  var waiting: List<EntryKey?> = [first]
+  while waiting.pop() is some(next) {
+    key = next else continue
+    (holder, date, id) = key
+    if date > as_of or @gone_forward.has(key) { continue }
+    @gone_forward.add(key)
+    if not passes_on(state, id, holder) {
+      waiting.push(timeline.around_change(state.ledger, key).next)
+      continue
+    }
+
+    if @followed.has(id) { continue }
+    @followed.add(id)
+    terms = stored(state, id).terms
+    if terms is :new_start(_) { continue }
+
+    // Who draws which cents depends on the seller's other sources. No other rule needs them.
+    if terms is :partial_sale(_) { @go_back(state, key) }
+    for successor in terms.successors() {
+      waiting.push(timeline.around_change(state.ledger, (successor, date, id)).next)
+    }
+  }
+}
+
 fn Search.finish(self, state: State) -> History {
-  changes = @explained.map(id => (id, stored(state, id)))
+  changes = @explained.union(@followed).map(id => (id, stored(state, id)))
   History {
     changes: changes.sorted_by(((id, change)) => (change.date, id[..])),
     own: Map.of(@sources.keys(), id => {
@@ -56,4 +93,10 @@ fn Search.finish(self, state: State) -> History {
 
 fn stored(state: State, id: ChangeId) -> Change {
   state.changes.get(id) else panic("an entry's change is stored")
+}
+
+// This may be asked of each party to a change, so it mustn't copy the change and all its parties.
+fn passes_on(state: State, id: ChangeId, entity: EntityId) -> Bool {
+  state.changes.read(id, change => change.terms.takes_from(entity))
+    else panic("an entry's change is stored")
 }

@@ -47,3 +47,11 @@ test "an entity's past leaves out other buyers, later changes and what a new sta
 test "an entity's past leaves out the changes from before the first year began" {
   expect behind(sample(), "d", day("2023-01-01"), 2021).outline() == "partners merger | b c d small"
 }
+
+test "an entity's future has other sources only where they're divided along with it" {
+  expect ahead(sample(), "b", day("2030-01-01"), 1900).outline() == "merger | b"
+  expect ahead(sample(), "failing", day("2030-01-01"), 1900).outline()
+    == "failed reopened | failing"
+  expect ahead(sample(), "a", day("2029-12-31"), 1900).outline() == "old sale merger | a older"
+  expect ahead(sample(), "a", day("2030-01-01"), 2021).outline() == " | a"
+}

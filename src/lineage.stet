@@ -1,5 +1,5 @@
-// Says whose history an entity carries. Nothing about that is saved: each query replays the changes
-// that it depends on, so it's never stale, and it adds nothing to the cost of a write.
+// Says whose history an entity carries, and where its own went. None of that is saved. Each query
+// replays the changes that it depends on, so it's never stale and adds nothing to a write's cost.
 import error
 import json { Json }
 import time { Date }
@@ -10,11 +10,24 @@ import ./ownership { EntityId }
 import ./pool { Lot, Pool }
 import ./spread
 import ./state { ChangeId, State }
-import ./trails { Trail, Trails }
+import ./trails { StepNumber, Trail, Trails }
 
 pub data Question { entity: EntityId, as_of: Date, first_year: Year, last_year: Year }
 
 pub data Sources is Json { entity: Text, as_of: Date, sources: List<Item>, total: Figures }
+
+pub data Holders {
+  entity: Text,
+  as_of: Date,
+  ended: Date?,
+  holders: List<Item>,
+  dropped: List<Drop>,
+  total: Figures,
+}
+
+pub Holders is Json { writes_null = true }
+
+pub data Drop is Json { change: ChangeId, years: List<YearView>, total: Figures }
 
 pub data Item is Json {
   entity: Text,
@@ -27,9 +40,12 @@ pub data Item is Json {
 pub fn sources(state: State, question: Question) -> Sources {
   Question { entity, as_of, .. } = question
   whole = question.listed(carried.on_date(state, entity, as_of))
-  first_year = whole.keys().min()
-    else return Sources { entity, as_of, sources: [], total: total_of(whole) }
-  past = history.behind(state, entity, as_of, first_year)
+  past = if whole.keys().min() is some(first_year) {
+    history.behind(state, entity, as_of, first_year)
+  } else {
+    History {}
+  }
+
   var trails = Trails(), tallies = Map<EntityId, Tally>()
   for year, _ in whole {
     for measure in Measure.all {
@@ -43,6 +59,35 @@ pub fn sources(state: State, question: Question) -> Sources {
   items = list_items(state, past, trails, tallies)
   check_sum(items.map(item => item.years), whole)
   Sources { entity, as_of, sources: items, total: total_of(whole) }
+}
+
+pub fn holders(state: State, question: Question) -> Holders {
+  Question { entity, as_of, .. } = question
+  whole = question.listed(state.entities.get(entity)?.own else panic("the entity is registered"))
+  past = if whole.keys().min() is some(first_year) {
+    history.ahead(state, entity, as_of, first_year)
+  } else {
+    History {}
+  }
+
+  var trails = Trails(), held = Map<EntityId, Tally>(), dropped = Map<StepNumber, Tally>()
+  for year, _ in whole {
+    for measure in Measure.all {
+      found = spread.follow(past, year, measure, edit trails)
+      tally_source(edit held, found.held, entity, year, measure)
+      tally_source(edit dropped, found.dropped, entity, year, measure)
+    }
+  }
+
+  items = list_items(state, past, trails, held)
+  drops = dropped.keys().sorted().map(step => {
+    years = dropped[step].years
+    Drop { change: past.changes[step].0, years: experience.view(years), total: total_of(years) }
+  })
+
+  check_sum(items.map(item => item.years) + drops.map(drop => drop.years), whole)
+  ended = if state.end_of(entity) is some(date) and date <= as_of { some(date) } else { none }
+  Holders { entity, as_of, ended, holders: items, dropped: drops, total: total_of(whole) }
 }
 
 // The years that are in the rating period, have begun, and aren't all zeros.
@@ -65,6 +110,23 @@ fn Tally.add(edit self, year: Year, measure: Measure, lot: Lot) {
   @trails.add(lot.trail)
 }
 
+// Adds what each of these pools has from one source to the tally with the same key.
+fn tally_source<K: Key + Copy + Owned>(
+  edit tallies: Map<K, Tally>,
+  pools: Map<K, Pool>,
+  source: EntityId,
+  year: Year,
+  measure: Measure,
+) {
+ 
+
+  for key, lots in pools {
+    if lots.get(source) is some(lot) {
+      tallies.get_or_insert(key, Tally {}).add(year, measure, lot)
+    }
+  }
+}
+
 fn list_items(
   state: State,
   past: History,
@@ -82,7 +144,7 @@ fn list_items(
     .sorted_by(item => item.entity[..])
 }
 
-// Rule 7. It's better to fail than to give a rater a breakdown that doesn't add up.
+// Rules 7 and 8. It's better to fail than to give a rater a breakdown that doesn't add up.
 fn check_sum(parts: [List<YearView>], whole: Experience) {
   var sum = Experience()
   for part in parts {

@@ -1,4 +1,4 @@
-// The route that says whose history an entity carries.
+// The routes that say whose history an entity carries, and where its own went.
 import error
 import time { Date }
 import server/http { Request, Response, SignedIn }
@@ -11,6 +11,7 @@ import ./state { database }
 
 pub fn add_routes(edit router: http.Router<Text>) {
   router.read("GET /entities/:id/sources", show_sources)
+  router.read("GET /entities/:id/holders", show_holders)
 }
 
 data RatingQuery is http.Query { as_of: Date?, first_year: Year = 1900, last_year: Year = 2199 }
@@ -30,5 +31,13 @@ fn show_sources(_: SignedIn<Text>, request: Request, id: EntityId, query: Rating
   database.read(request, state => {
     if not state.entities.has(id) { fail error.not_found() }
     http.json_of(200, lineage.sources(state, question))
+  })
+}
+
+fn show_holders(_: SignedIn<Text>, request: Request, id: EntityId, query: RatingQuery) -> Response {
+  question = read_question(request, id, query)
+  database.read(request, state => {
+    if not state.entities.has(id) { fail error.not_found() }
+    http.json_of(200, lineage.holders(state, question))
   })
 }

@@ -1,7 +1,7 @@
 import json
-import server/scenarios { Reply, anonymous }
+import server/scenarios { Reply, anonymous, kill, start }
 import ./experience { Figures }
-import ./lineage { Item }
+import ./lineage { Drop, Item }
 import ./scenes {
   acquisition, add_change, add_entity, analyst, carried, merger, new_start, partial_sale, report,
   with_server,
@@ -10,6 +10,8 @@ import ./scenes {
 with scenarios
 
 fn sources(id: Str, query: Str) -> Reply { analyst().get("/entities/{id}/sources?{query}") }
+
+fn holders(id: Str, query: Str) -> Reply { analyst().get("/entities/{id}/holders?{query}") }
 
 // The letters that these tests call changes by, under the changes' ids.
 type Letters = Map<Text, Text>
@@ -27,6 +29,14 @@ fn outline(reply: Reply, letters: Letters, list: Str = "sources") -> Text {
   })
 
   "{items.join(", ")} = {brief(json.decode<Figures>(reply.json_at("total")))}"
+}
+
+// The same for holders, as in "ended null, dropped [N 20/0], held by acme [S] 100/5 = 120/5".
+fn whereabouts(reply: Reply, letters: Letters) -> Text {
+  drops = json.decode<List<Drop>>(reply.json_at("dropped"))
+  dropped = drops.map(drop => "{letters[drop.change]} {brief(drop.total)}").join(", ")
+  ended = reply.json_at("ended").trim_chars("\"")
+  "ended {ended}, dropped [{dropped}], held by {outline(reply, letters, "holders")}"
 }
 
 fn sell_acme_and_merge_bolt() -> Letters {
@@ -82,6 +92,67 @@ test "sources go by the date and the rating period" {
   })
 }
 
+test "holders say where an entity's own years are, and what a new start dropped" {
+  with_server(() => {
+    var letters = sell_acme_and_merge_bolt()
+    before = sources("dune", "as_of=2024-07-01")
+    record(edit letters, "N", new_start("2025-03-01", "acme", "dune"))
+    expect whereabouts(holders("acme", "first_year=2023&as_of=2025-02-28"), letters)
+      == "ended null, dropped [], held by acme [S] 350000/63000, dune [S M] 150000/27000"
+        + " = 500000/90000"
+    expect with_letters(holders("acme", "first_year=2023&as_of=2025-03-01").body, letters)
+      == `{"entity":"acme","as_of":"2025-03-01","ended":"2025-03-01","holders":[`
+        + `{"entity":"dune","name":"A business","through":["S","M"],`
+        + `"years":[{"year":2023,"payroll":150000.00,"losses":27000.00}],`
+        + `"total":{"payroll":150000.00,"losses":27000.00}}],`
+        + `"dropped":[{"change":"N",`
+        + `"years":[{"year":2023,"payroll":350000.00,"losses":63000.00}],`
+        + `"total":{"payroll":350000.00,"losses":63000.00}}],`
+        + `"total":{"payroll":500000.00,"losses":90000.00}}`
+    expect sources("dune", "as_of=2025-03-01").json_at("sources") == before.json_at("sources")
+
+    // Bolt's answer leaves out what it inherited from Acme, and Dune has reported nothing.
+    expect whereabouts(holders("bolt", ""), letters)
+      == "ended 2024-07-01, dropped [], held by dune [M] 200000/0 = 200000/0"
+    expect whereabouts(holders("dune", ""), letters) == "ended null, dropped [], held by  = 0/0"
+  })
+}
+
+test "holders follow a correction, a late report and a withdrawal, and outlast a restart" {
+  with_server(() => {
+    var letters = sell_acme_and_merge_bolt()
+    record(edit letters, "N", new_start("2025-03-01", "acme", "dune"))
+    [sale, _, closure] = letters.keys() else panic("three changes were recorded")
+    corrected = partial_sale("2024-01-01", "acme", [("acme", 60), ("bolt", 40)])
+    expect analyst().put("/changes/{sale}", corrected).status() == 200
+    expect report("acme", 2023, "500000", "120000").status() == 200
+
+    query = "first_year=2023&as_of=2025-03-01"
+    reply = holders("acme", query)
+    expect whereabouts(reply, letters)
+      == "ended 2025-03-01, dropped [N 300000/72000], held by dune [S M] 200000/48000"
+        + " = 500000/120000"
+    kill()
+    start([])
+    expect holders("acme", query).body == reply.body
+
+    expect analyst().delete("/changes/{closure}").status() == 204
+    expect whereabouts(holders("acme", query), letters)
+      == "ended null, dropped [], held by acme [S] 300000/72000, dune [S M] 200000/48000"
+        + " = 500000/120000"
+  })
+}
+
+test "a year that hasn't begun isn't listed" {
+  with_server(() => {
+    add_entity("a", [(2023, "1", "0"), (2024, "2", "0")])
+    expect outline(holders("a", "as_of=2023-12-31"), Letters(), "holders") == "a [] 1/0 = 1/0"
+    expect outline(holders("a", "as_of=2024-01-01"), Letters(), "holders") == "a [] 3/0 = 3/0"
+    expect outline(holders("a", "as_of=0001-01-01"), Letters(), "holders") == " = 0/0"
+    expect outline(sources("a", "as_of=2023-12-31"), Letters()) == "a [] 1/0 = 1/0"
+  })
+}
+
 fn merge_and_halve() -> Letters {
   for id in ["p", "q", "r"] { add_entity(id, [(2023, "100000000000", "100.01")]) }
   for id in ["x", "y", "z", "w"] { add_entity(id) }
@@ -101,6 +172,8 @@ test "a sale's odd cents are drawn from the sources, and come together again in 
     expect outline(sources("y", "as_of=2024-02-01"), letters)
       == "p [K L] 50000000000/50, q [K L] 50000000000/50, r [L] 50000000000/50.01"
         + " = 150000000000/150.01"
+    expect outline(holders("r", "as_of=2024-02-01"), letters, "holders")
+      == "x [L] 50000000000/50, y [L] 50000000000/50.01 = 100000000000/100.01"
 
     record(edit letters, "J", merger("2024-03-01", ["x", "y"], "z"))
     record(edit letters, "V", new_start("2024-04-01", "z", "w"))
@@ -108,6 +181,8 @@ test "a sale's odd cents are drawn from the sources, and come together again in 
       == "p [K L J] 100000000000/100.01, q [K L J] 100000000000/100.01, r [L J] 100000000000/100.01"
         + " = 300000000000/300.03"
     expect outline(sources("w", "as_of=2024-04-01"), letters) == " = 0/0"
+    expect whereabouts(holders("p", "as_of=2024-04-01"), letters)
+      == "ended 2024-01-01, dropped [V 100000000000/100.01], held by  = 100000000000/100.01"
   })
 }
 
@@ -140,7 +215,7 @@ test "a bad parameter, an unknown entity and a stranger are refused" {
       "as_of=2027-02-30",
     ]
 
-    for route in ["sources"] {
+    for route in ["sources", "holders"] {
       path = "/entities/a/{route}"
       for query in refused { expect analyst().get("{path}?{query}").status() == 400 }
       expect analyst().get("{path}?first_year=1900&last_year=1900").status() == 200

@@ -102,6 +102,17 @@ pub fn Terms.involves(self, entity: EntityId) -> Bool {
   }
 }
 
+// Whether it's one of the predecessors. This is quick too.
+pub fn Terms.takes_from(self, entity: EntityId) -> Bool {
+  claim result == @is_predecessor(entity)
+
+  match self {
+    :acquisition(handover) | :new_start(handover) => entity == handover.predecessor
+    :merger(merger) => merger.predecessors.has(entity)
+    :partial_sale(sale) => entity == sale.predecessor
+  }
+}
+
 // The predecessors that don't stay in business.
 pub fn Terms.ended(self) -> Set<EntityId> { @predecessors().difference(@successors()) }
 

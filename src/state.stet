@@ -55,6 +55,11 @@ pub fn State.date_of(self, id: ChangeId) -> Date {
   @changes.read(id, change => change.date) else panic("the id is that of a stored change")
 }
 
+// The date on which an entity ends, which may be in the future.
+pub fn State.end_of(self, id: EntityId) -> Date? {
+  @date_of(try @changes.all_with_key(it => it.ended, id).keys().first())
+}
+
 // A way in which the records about one entity contradict each other.
 pub type Conflict = unknown_entity | change_after_end(ends_on: Date) | year_after_end(ends_on: Date)
 
