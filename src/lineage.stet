@@ -118,8 +118,6 @@ fn tally_source<K: Key + Copy + Owned>(
   year: Year,
   measure: Measure,
 ) {
- 
-
   for key, lots in pools {
     if lots.get(source) is some(lot) {
       tallies.get_or_insert(key, Tally {}).add(year, measure, lot)

@@ -2,8 +2,9 @@
 import random { Rng }
 import server/scenarios { anonymous, checkpoint, kill, served_routes, start }
 import ./experience { Dollars }
-import ./model { Business, Day, Deal, Model, Recorded, Year }
-import ./model_json { body_of, read_answer }
+import ./model { Business, Day, Deal, Model, Recorded, Year, all_figures }
+import ./model_json { body_of, read_answer, read_lineage }
+import ./model_lineage { Lineage, Part, lineages }
 import ./scenes { add_entity, analyst, experience_of, rebuilds_logged, report, with_server }
 
 with scenarios
@@ -112,6 +113,69 @@ test "the server agrees with the model after each edit, and after a restart" (se
     start([])
     expect_same_experience(model, :early_2023)
     expect rebuilds_logged(since).is_empty()
+  })
+}
+
+fn ask_lineage(business: Business, query: Str) -> Lineage {
+  path = "/entities/{business.name}"
+  sources = analyst().get("{path}/sources?{query}")
+  read_lineage(sources.body, analyst().get("{path}/holders?{query}").body)
+}
+
+fn sum_of(parts: [Part]) -> List<Int> {
+  List.filled_by(all_figures.size, at => parts.sum(part => part.cents[at]))
+}
+
+// Rules 7 to 9, which are read from the server's own answers and don't rest on the model's draws.
+fn expect_lineages_add_up(model: Model, as_of: Day) {
+  answers = Business.all.map(business => ask_lineage(business, "as_of={as_of.text}"))
+  for at, business in Business.all {
+    Lineage { sources, holders, dropped, .. } = answers[at]
+    expect sum_of(sources) == read_answer(experience_of(business.name, as_of.text).body).carried
+    expect sum_of(holders + dropped) == all_figures.map(((year, figure)) => {
+      if year <= as_of.year and model.own.get((business, year)) is some(own) {
+        own[figure]
+      } else {
+        0
+      }
+    })
+
+    for other_at, other in Business.all {
+      from_other = sources.first_where(part => part.owner == other.name)
+      with_business = answers[other_at].holders.first_where(part => part.owner == business.name)
+      expect from_other.map(part => (part.through, part.cents))
+        == with_business.map(part => (part.through, part.cents))
+    }
+  }
+}
+
+fn expect_same_lineages(model: Model, as_of: Day, first_year: Year, last_year: Year) {
+  query = "as_of={as_of.text}&first_year={first_year}&last_year={last_year}"
+  for at, expected in lineages(model, as_of, first_year, last_year) {
+    expect ask_lineage(Business.all[at], query) == expected
+  }
+}
+
+test "sources and holders agree with the model after each edit, and add up" (seed: u64) {
+  set_time_limit(5m)
+  with_server(() => {
+    var model = Model {}, rng = random.new(seed)
+    for business in Business.all {
+      add_entity(business.name)
+      for year in [2020, 2020 + rng.below(3)] { report_year(edit model, edit rng, business, year) }
+    }
+
+    for _ in 0..40 {
+      before = copy model
+      take_step(edit model, edit rng)
+      if model != before { expect_same_lineages(model, :early_2023, 2020, 2022) }
+    }
+
+    for day in Day.all {
+      (one, another) = (2020 + rng.below(3), 2020 + rng.below(3))
+      expect_same_lineages(model, day, min(one, another), max(one, another))
+      expect_lineages_add_up(model, day)
+    }
   })
 }
 

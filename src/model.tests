@@ -35,7 +35,7 @@ pub fn Deal.rule(self) -> Text {
 }
 
 // Its predecessors, and then its successors.
-fn Deal.sides(self) -> (List<Business>, List<Business>) {
+pub fn Deal.sides(self) -> (List<Business>, List<Business>) {
   match self {
     :acquisition(from, to) | :new_start(from, to) => ([from], [to])
     :merger(from, to) => (from, [to])
@@ -49,7 +49,7 @@ pub fn Deal.is_well_formed(self) -> Bool {
   Set.of(named).size == named.size
 }
 
-fn Model.in_order(self) -> List<Recorded> { @changes.sorted_by(change => Int(change.day)) }
+pub fn Model.in_order(self) -> List<Recorded> { @changes.sorted_by(change => Int(change.day)) }
 
 // Whether nobody does anything, or has a year begin, after they've ended.
 pub fn Model.is_consistent(self) -> Bool {
@@ -141,7 +141,7 @@ fn Model.follow(self, as_of: Day, year: Year, figure: Int) -> Trace {
 
 // Rounds each share down, and gives the cents that are left to those that lost the most, or in a
 // tie to the earlier name.
-fn divide(whole: Int, shares: [(Business, Int)]) -> List<(Business, Int)> {
+pub fn divide(whole: Int, shares: [(Business, Int)]) -> List<(Business, Int)> {
   var parts = shares
     .sorted_by(((to, share)) => (-(whole * share % 10_000), Int(to)))
     .map(((to, share)) => (to, whole * share / 10_000))

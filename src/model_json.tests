@@ -1,7 +1,8 @@
 // Writes the model's changes as requests, and reads the server's replies as the model's answers.
 import json { Json }
-import ./experience { YearView }
+import ./experience { Figures, YearView }
 import ./model { Answer, Day, Deal, Inheritance, all_figures }
+import ./model_lineage { Lineage, Part }
 import ./ownership
 import ./scenes { acquisition, merger, new_start, partial_sale }
 
@@ -31,6 +32,49 @@ pub fn read_answer(body: Str) -> Answer {
       Inheritance { change, date, rule, predecessors, cents: cents_in(years) }
     }),
   }
+}
+
+data SourcesBody is Json { sources: List<Listed>, total: Figures }
+
+data HoldersBody is Json {
+  ended: Text?,
+  holders: List<Listed>,
+  dropped: List<Listed>,
+  total: Figures,
+}
+
+// A source, a holder or a drop.
+data Listed {
+  entity: Text = "",
+  change: Text = "",
+  through: List<Text> = [],
+  years: List<YearView>,
+  total: Figures,
+}
+
+pub fn read_lineage(sources_body: Str, holders_body: Str) -> Lineage {
+  SourcesBody { sources, total: carried } = json.decode<SourcesBody>(sources_body)
+  HoldersBody { ended, holders, dropped, total } = json.decode<HoldersBody>(holders_body)
+  expect_total(sources.flat_map(item => item.years), carried)
+  expect_total((holders + dropped).flat_map(item => item.years), total)
+  Lineage {
+    sources: sources.map(read_part),
+    ended,
+    holders: holders.map(read_part),
+    dropped: dropped.map(read_part),
+  }
+}
+
+fn read_part(item: Listed) -> Part {
+  expect item.years.map(row => row.year) == Set.of(item.years.map(row => row.year)).keys().sorted()
+  expect item.years.all(row => row.payroll > 0 or row.losses > 0)
+  expect_total(item.years, item.total)
+  Part { owner: item.entity + item.change, through: item.through, cents: cents_in(item.years) }
+}
+
+fn expect_total(years: [YearView], total: Figures) {
+  expect total.payroll.units == years.sum(row => row.payroll.units)
+  expect total.losses.units == years.sum(row => row.losses.units)
 }
 
 // Reads each of `all_figures` from a reply's list of years, which can have no other years.
