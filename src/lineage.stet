@@ -168,5 +168,5 @@ fn total_of(years: Experience) -> Figures {
 }
 
 pub fn too_large() -> error.Error {
-  error.new(422, "this query is too large, so ask for fewer years", code: "query_too_large")
+  error.new(422, "this query is too large to answer", code: "query_too_large")
 }

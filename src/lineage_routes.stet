@@ -1,5 +1,7 @@
 // The routes that say whose history an entity carries, and where its own went.
 import error
+import json { Json }
+import tasks
 import time { Date }
 import server/http { Request, Response, SignedIn }
 import server/verbs { Verbs }
@@ -7,11 +9,17 @@ import ./experience { Year }
 import ./lineage { Question }
 import ./ownership { EntityId }
 import ./queries
-import ./state { database }
+import ./state { database, State }
+
+// A query is refused past these. README.md gives them.
+const limits = tasks.Limits { cpu: :total(5s), memory: 256 << 20 }
 
 pub fn add_routes(edit router: http.Router<Text>) {
-  router.read("GET /entities/:id/sources", show_sources)
-  router.read("GET /entities/:id/holders", show_holders)
+  // The request's own limits end it with a 5xx, so they leave room for `limits` to come first.
+  router.with(http.Options { cpu: 10s, memory: 1 << 30 }, group => {
+    group.read("GET /entities/:id/sources", show_sources)
+    group.read("GET /entities/:id/holders", show_holders)
+  })
 }
 
 data RatingQuery is http.Query { as_of: Date?, first_year: Year = 1900, last_year: Year = 2199 }
@@ -27,17 +35,31 @@ fn read_question(request: Request, entity: EntityId, query: RatingQuery) -> Ques
 }
 
 fn show_sources(_: SignedIn<Text>, request: Request, id: EntityId, query: RatingQuery) -> Response {
-  question = read_question(request, id, query)
-  database.read(request, state => {
-    if not state.entities.has(id) { fail error.not_found() }
-    http.json_of(200, lineage.sources(state, question))
-  })
+  answer(request, read_question(request, id, query), lineage.sources)
 }
 
 fn show_holders(_: SignedIn<Text>, request: Request, id: EntityId, query: RatingQuery) -> Response {
-  question = read_question(request, id, query)
-  database.read(request, state => {
-    if not state.entities.has(id) { fail error.not_found() }
-    http.json_of(200, lineage.holders(state, question))
-  })
+  answer(request, read_question(request, id, query), lineage.holders)
+}
+
+fn answer<T: Json>(
+  request: Request,
+  question: Question,
+  work_out: pure fn(State, Question) -> T fails error.Error,
+) -> Response {
+  tasks.isolated(limits: limits, () => database.read(request, state => {
+    if not state.entities.has(question.entity) { fail error.not_found() }
+    http.json_of(200, work_out(state, question))
+  })) catch tasks.StopReport(report) {
+    fail refusal(report)
+  }
+}
+
+fn refusal(report: tasks.StopReport) -> error.Error {
+  match report.reason {
+    :memory if report.out_of_shared_memory => error.new(503, "other work holds the memory")
+    :cpu | :memory => lineage.too_large()
+    :canceled | :shutdown => error.new(503, "the query was stopped")
+    :panic => error.new(500, "the query panicked")
+  }
 }

@@ -1,0 +1,146 @@
+#!/usr/bin/env python3
+"""Asks the built server for sources and holders, at the sizes that it has to answer and beyond."""
+import http.client
+import json
+import os
+import subprocess
+import threading
+from concurrent.futures import ThreadPoolExecutor
+from decimal import Decimal
+
+TOKEN = "a-token-for-this-script"
+DATE = "2025-01-01"
+YEARS = range(2015, 2025)
+PAYROLL, LOSSES = Decimal("99999999999.99"), Decimal("1234.57")
+local = threading.local()
+
+
+def send(method, path, body=None):
+    if not hasattr(local, "connection"):
+        port = int(os.environ["PORT"])
+        local.connection = http.client.HTTPConnection("127.0.0.1", port, timeout=60)
+    text = None if body is None else json.dumps(body, separators=(",", ":"), default=float)
+    headers = {"authorization": f"Bearer {TOKEN}", "content-type": "application/json"}
+    local.connection.request(method, path, text, headers)
+    reply = local.connection.getresponse()
+    return reply.status, json.loads(reply.read(), parse_float=Decimal)
+
+
+def call(method, path, body=None):
+    status, answer = send(method, path, body)
+    assert status < 300, f"{method} {path} got {status}: {answer}"
+    return answer
+
+
+def add_entities(ids, years=YEARS):
+    def add(entity):
+        call("PUT", f"/entities/{entity}", {"name": "A business"})
+        for year in years:
+            call("PUT", f"/entities/{entity}/years/{year}", {"payroll": PAYROLL, "losses": LOSSES})
+
+    with ThreadPoolExecutor(16) as pool:
+        list(pool.map(add, ids))
+
+
+def record(rule, date=DATE, **terms):
+    return call("POST", "/changes", {"date": date, "rule": rule, **terms})["id"]
+
+
+def ask(entity, route, date=DATE):
+    """Returns the answer's items by id, once it's seen that they add up to the entity's years."""
+    path = f"/entities/{entity}"
+    answer = call("GET", f"{path}/{route}?as_of={date}")
+    if route == "sources":
+        whole = call("GET", f"{path}/experience?as_of={date}")["carried"]
+    else:
+        whole = call("GET", path)["own"]
+    rows = [row for item in answer[route] for row in item["years"]]
+    for measure in ["payroll", "losses"]:
+        assert answer["total"][measure] == sum(year[measure] for year in whole)
+        for year in whole:
+            assert year[measure] == sum(row[measure] for row in rows if row["year"] == year["year"])
+    return {item["entity"]: item for item in answer[route]}
+
+
+def check_agreement(source, holder):
+    from_source, with_holder = ask(holder, "sources")[source], ask(source, "holders")[holder]
+    assert {**from_source, "entity": holder} == with_holder
+
+
+def check_refused(entity, route, date):
+    status, answer = send("GET", f"/entities/{entity}/{route}?as_of={date}")
+    assert (status, answer.get("error")) == (422, "query_too_large"), f"{route} got {status}"
+
+
+def buy_2000_businesses():
+    sellers = [f"seller-{n:04}" for n in range(2000)]
+    add_entities(sellers + ["buyer", "partner"])
+    ids = [record("acquisition", predecessor=seller, successor="buyer") for seller in sellers]
+    sale = record("partial_sale", predecessor="buyer", shares={"buyer": 66.67, "partner": 33.33})
+    sources = ask("buyer", "sources")
+    assert list(sources) == ["buyer"] + sellers
+    assert [sources[seller]["through"] for seller in sellers] == [[id, sale] for id in ids]
+    check_agreement(sellers[-1], "partner")
+
+
+def split_2000_ways():
+    parts = [f"part-{n:04}" for n in range(2000)]
+    add_entities(parts + ["whole"])
+    sale = record("partial_sale", predecessor="whole", shares={part: 0.05 for part in parts})
+    holders = ask("whole", "holders")
+    assert list(holders) == parts and all(item["through"] == [sale] for item in holders.values())
+    check_agreement("whole", parts[-1])
+    return parts
+
+
+def resell_200_times():
+    """Each seller keeps a little, so that every sale has to draw from all the earlier owners."""
+    owners = [f"owner-{n:03}" for n in range(201)]
+    add_entities(owners)
+    ids = [
+        record("partial_sale", predecessor=seller, shares={seller: 1.01, buyer: 98.99})
+        for seller, buyer in zip(owners, owners[1:])
+    ]
+    sources, holders = ask(owners[-1], "sources"), ask(owners[0], "holders")
+    assert [sources[owner]["through"] for owner in owners] == [ids[n:] for n in range(201)]
+    assert [holders[owner]["through"] for owner in owners] == [ids[: n + 1] for n in range(201)]
+    check_agreement(owners[0], owners[-1])
+
+
+def split_the_buyer_too(parts):
+    """2,000 parties each draw from 2,000 sources. That's accepted, but takes too much memory to trace."""
+    later = "2026-01-01"
+    record("partial_sale", later, predecessor="buyer", shares={part: 0.05 for part in parts})
+    check_refused(parts[-1], "sources", later)
+    check_refused("seller-0000", "holders", later)
+
+    # Queries that don't depend on that sale are still answered.
+    assert len(ask("partner", "sources", later)) == 2002
+    assert len(ask("whole", "holders", later)) == 2000
+    assert ask("buyer", "sources", later) == {}
+
+
+def sell_slices_over_and_over():
+    """This needs little memory, but its 800 million draws take too long."""
+    later = "2026-01-01"
+    investors = [f"investor-{n}" for n in range(100)]
+    add_entities(investors, years=())
+    shares = {"partner": 99, **{investor: 0.01 for investor in investors}}
+    for _ in range(200):
+        record("partial_sale", later, predecessor="partner", shares=shares)
+    check_refused("partner", "sources", later)
+
+
+settings = dict(os.environ, ANALYST_TOKENS=f"ann:{TOKEN}")
+with open("server.log", "w") as log:
+    server = subprocess.Popen(
+        [os.environ["PROGRAM"]], env=settings, stdout=subprocess.PIPE, stderr=log
+    )
+try:
+    assert server.stdout.readline().startswith(b"ready"), "the server didn't start"
+    buy_2000_businesses()
+    resell_200_times()
+    split_the_buyer_too(split_2000_ways())
+    sell_slices_over_and_over()
+finally:
+    server.kill()
