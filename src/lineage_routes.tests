@@ -1,4 +1,5 @@
 import json
+import tasks
 import server/scenarios { Reply, anonymous, kill, start }
 import ./experience { Figures }
 import ./lineage { Drop, Item }
@@ -140,6 +141,28 @@ test "holders follow a correction, a late report and a withdrawal, and outlast a
     expect whereabouts(holders("acme", query), letters)
       == "ended null, dropped [], held by acme [S] 300000/72000, dune [S M] 200000/48000"
         + " = 500000/120000"
+  })
+}
+
+test "queries that race a correction see all of it or none of it" {
+  with_server(() => {
+    letters = sell_acme_and_merge_bolt()
+    corrected = partial_sale("2024-01-01", "acme", [("acme", 60), ("bolt", 40)])
+    replies = simulate(only: [], () => tasks.map_index(3, i => match i {
+      0 => sources("dune", "last_year=2022")
+      1 => analyst().put("/changes/{letters.key_at(0)}", corrected)
+      else => holders("acme", "last_year=2022")
+    }))
+
+    expect replies[1].status() == 200
+    expect outline(replies[0], letters) is "acme [S M] 120000/3000 = 120000/3000"
+      | "acme [S M] 160000/4000 = 160000/4000"
+    expect outline(
+      replies[2],
+      letters,
+      "holders",
+    ) is "acme [S] 280000/7000, dune [S M] 120000/3000 = 400000/10000"
+      | "acme [S] 240000/6000, dune [S M] 160000/4000 = 400000/10000"
   })
 }
 
