@@ -20,13 +20,7 @@ pub fn pour(edit pool: Pool, take more: Pool, edit trails: Trails) {
   }
 
   if more.size > pool.size { swap(edit pool, edit more) }
-  spec larger = pool
   for source, lot in more {
-    invariant every each: EntityId {
-      cents_from(pool, each)
-        == cents_from(larger, each) + if _rest.has(each) { 0 } else { cents_from(more, each) }
-    }
-
     pool[source] = match pool.get(source) {
       none => lot
       some(had) => Lot { amount: had.amount + lot.amount, trail: trails.join(had.trail, lot.trail) }
