@@ -144,6 +144,37 @@ test "holders follow a correction, a late report and a withdrawal, and outlast a
   })
 }
 
+test "drops are in order of effect, whoever held the figures, and an empty one is left out" {
+  with_server(() => {
+    add_entity("a", [(2022, "0.01", "10")])
+    for id in ["b", "c", "d", "fresh"] { add_entity(id) }
+    var letters = Letters()
+    record(edit letters, "S", partial_sale("2023-01-01", "a", [
+      ("b", 70),
+      ("c", 29.99),
+      ("d", 0.01),
+    ]))
+    record(edit letters, "B", new_start("2025-01-01", "b", "fresh"))
+    record(edit letters, "C", new_start("2024-01-01", "c", "fresh"))
+    record(edit letters, "D", new_start("2024-01-01", "d", "fresh"))
+    expect whereabouts(holders("a", ""), letters)
+      == "ended 2023-01-01, dropped [C 0/3, B 0.01/7], held by  = 0.01/10"
+  })
+}
+
+test "a new start leaves its successor what it had bought earlier" {
+  with_server(() => {
+    add_entity("a", [(2022, "100", "100")])
+    add_entity("b")
+    var letters = Letters()
+    record(edit letters, "S", partial_sale("2023-01-01", "a", [("a", 1), ("b", 99)]))
+    record(edit letters, "N", new_start("2024-01-01", "a", "b"))
+    expect outline(sources("b", ""), letters) == "a [S] 99/99 = 99/99"
+    expect whereabouts(holders("a", ""), letters)
+      == "ended 2024-01-01, dropped [N 1/1], held by b [S] 99/99 = 100/100"
+  })
+}
+
 test "queries that race a correction see all of it or none of it" {
   with_server(() => {
     letters = sell_acme_and_merge_bolt()
