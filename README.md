@@ -1,6 +1,6 @@
 # Ownership Change Experience Transfer
 
-An HTTP service that records who bought, merged, split or reopened a business, and works out whose payroll and loss experience each business carries on any date. NOTES.md has the rules, and the questions that the spec leaves open.
+An HTTP service that records who bought, merged, split or reopened a business, and works out whose payroll and loss experience each business carries on any date. NOTES.md has the rules, and any open question.
 
 ## Running it
 
@@ -29,6 +29,21 @@ Record that Bolt bought Acme, and ask what Bolt carries:
 
 `carried` is the entity's own years that have begun, plus what it has inherited, less what it has passed on or dropped. `inherited` says what each change gave it.
 
+Ask whose history that is, or where Acme's own went:
+
+    api '/entities/bolt/sources?as_of=2024-07-01'
+    api '/entities/acme/holders?as_of=2024-07-01&first_year=2021&last_year=2023'
+
+```json
+{"entity": "acme", "as_of": "2024-07-01", "ended": "2024-07-01",
+ "holders": [{"entity": "bolt", "name": "Bolt Holdings", "through": ["…"],
+              "years": [{"year": 2023, "payroll": 500000.00, "losses": 12000.50}],
+              "total": {"payroll": 500000.00, "losses": 12000.50}}],
+ "dropped": [], "total": {"payroll": 500000.00, "losses": 12000.50}}
+```
+
+A source is the entity that first reported a figure as its own. The first query returns `entity`, `as_of`, `sources` and `total`, and its items are like those of `holders`. Both lists are in order of id. `through` has the changes that moved or divided an item's figures on their way, in order of effect. `dropped` has the `change`, `years` and `total` of each new start that dropped some, and the answer's `total` includes them. `ended` is null if the entity hadn't ended by `as_of`. A year of zeros is left out, and so is an item with no years.
+
 ## Routes
 
 | Route | What it does |
@@ -37,10 +52,14 @@ Record that Bolt bought Acme, and ask what Bolt carries:
 | `GET /entities`, `GET /entities/:id` | Shows entities with their own years |
 | `PUT`, `DELETE /entities/:id/years/:year` | Reports or removes one of its own years, from 1900 to 2199 |
 | `GET /entities/:id/experience?as_of=DATE` | Shows its experience on that date, or else today in UTC |
+| `GET /entities/:id/sources` | Breaks down what it carries by source, including itself |
+| `GET /entities/:id/holders` | Shows who carries its own years, and what new starts dropped of them |
 | `POST /changes` | Records a change, and returns it with its `id` |
 | `GET /changes`, `GET /changes/:id` | Shows changes, in the order that they take effect |
 | `PUT`, `DELETE /changes/:id` | Corrects a change by replacing it, or withdraws it |
 | `GET /healthz` | Says whether it's serving. Only this route needs no token |
+
+Sources and holders take `as_of` too, and a rating period from `first_year` to `last_year`, inclusive, each from 1900 to 2199. On those two and on experience, a parameter that's unknown or empty gets 400.
 
 A list takes `limit` (50, and at most 200) and `from`, which is the `next` of the page before. A write that repeats an `idempotency-key` header within a day is done only once.
 
@@ -61,13 +80,15 @@ A predecessor ends on the change's date, unless it keeps a share. A write that w
 
 Every write rebuilds the successors that it affects, in the same transaction, and then logs each entity that it rebuilt, as in `info: rebuilt entity=bolt cause=corrected change=…`. Those lines can be lost, in a crash just after the save or if whatever reads the log falls behind.
 
-It holds up to 500,000 entities, a reported figure can be up to 100 billion, and a request's body up to 64 KiB. A write that needs more than about a second of CPU time, or 256 MiB, is refused and changes nothing. That's enough to rebuild a chain of about 50,000 changes with ten years each, or fewer if they have more parties or years. A query is refused too if its answer is too large to send, as it is for an entity that has inherited 300 years 10,000 times.
+It holds up to 500,000 entities, a reported figure can be up to 100 billion, and a request's body up to 64 KiB. A write that needs more than about a second of CPU time, or 256 MiB, is refused and changes nothing. That's enough to rebuild a chain of about 50,000 changes with ten years each, or fewer if they have more parties or years. An experience query is refused too if its answer is too large to send, as it is for an entity that has inherited 300 years 10,000 times.
+
+A query for sources or holders replays just the changes that it depends on. **It gets 422, with `query_too_large`, if it needs more than 5 seconds of CPU time or 256 MiB,** or if a total would pass 92 quadrillion dollars. With ten years for each business, a buyer of 2,000, a 2,000-way split and a chain of 200 resales each take about a tenth of a second or less. The limit is reached at 2 to 3 million ids in an answer's `through` lists, or where a sale's parties times its seller's sources come to 3 to 4 million.
 
 A start replays every change, and mends the saved experience if that's different, as after a release that changes a rule. It needs room for that: if the disk is full, or the memory limit (`STET_MEMORY`) can't hold the old experience beside the new, it says so and exits with 1. Give it more, and start it again.
 
 ## What's proved and what's tested
 
-The server saves what each change left each of its parties with, in a table called the ledger, and answers queries from that.
+The server saves what each change left each of its parties with, in a table called the ledger, and answers queries from that. Sources and holders aren't saved, but traced when they're asked for.
 
 **Proved,** for each year's payroll and losses:
 - What an entity carries into a change, or on a date, is what its latest change left it with, plus its own years that have begun since. Each own year enters just once, at the entity's first change after that year began, so none is counted twice or lost between two changes.
@@ -79,21 +100,26 @@ The server saves what each change left each of its parties with, in a table call
   - Together the parties carry exactly as much afterward as before, apart from what a new start drops.
 - Every write that starts from a right ledger leaves a right one, so no successor is left stale. That covers routes that are added later: the rebuild isn't theirs to call, and one that could spoil the ledger fails `stet prove`.
 - Replaying all the changes, as the server does when it starts, gives a right ledger whatever was there before.
+- Tracing a figure through changes never loses or makes up a cent of any source's: what's held and dropped adds up to what the source reported, and no part is negative. In a partial sale, a party never draws more than a source has left, and draws within less than a cent of its proportion. Finding the changes to trace, and which entity gets each part, are only tested.
 
 The proofs are about calls that return, and take the store's tables on trust. They stop short of the following, which is **only tested:**
 - Which successor gets a partial sale's odd cent, and whether a year of zeros is listed. So rules 4 and 5 in NOTES.md are proved apart from those two things. Random writes of several edits each give exactly the ledger that's built from nothing.
 - That the total over a whole history is what was reported, less what new starts dropped. The proof is of each change and each own year in it.
 - That a route accepts a valid request and stores what it was sent, and that a response shows what's in the ledger. Random changes, corrections and reports give the same `carried`, `inherited` and refusals as a plain model, on every date that it has and after a restart. They include mergers of up to five, and up to five shares with two decimals.
+- The rest of sources and holders: who is listed with what, which source gives an odd cent, `through`, `ended`, the rating period, and that the two queries agree (rule 9). After random changes, corrections and reports, both match a plain model.
 - That a start does replay the changes, and saves and logs what it mends, whether entries were wrong, missing or left over. That includes a whole ledger of over 64 MiB.
 - Shutdowns. Under every rule, a corrected rule, a date moved past another change, a withdrawal and a late report of a predecessor's year are each made whole or not at all, and kept if they were acknowledged. That's through a simulated SIGTERM, crash, power failure, full disk or failed sync.
 - Writes that race, the log's lines, and the need for a token.
-- That the built server handles a chain of 500 sales and a 5,000-way split and merger.
+- That the built server handles a chain of 500 sales and a 5,000-way split and merger. It also answers for sources and holders at the three sizes above, and gives 422 past each limit.
 
 **Checked at run time:**
 - Every write is checked for the three conflicts above.
+- Every answer's sources are checked to add up to what the entity carries, and its holders and drops to what it reported, for each year (rules 7 and 8). If they didn't, the request would fail.
 - The proofs rest on two checks of the store's answers, which would fail the request: that the entries found on either side of a change or a date are on those sides, and that the list of a write's edits is complete.
-- A sum that overflowed would fail the request too, though the limits leave no way to reach that.
+- A year's sum that overflowed would fail the request too, though the limits leave no way to reach that.
 
 ## The code
 
 src/state.stet has the stored data and the rules on every write, and the `_routes` files have the API. src/transfer.stet has what each rule does, and src/carried.stet finds what an entity carries. At the end of a write, src/edits.stet finds what it changed, and src/ledger.stet replays the changes that this affects. src/built.stet defines a right ledger, and src/proofs/ has the lemmas.
+
+src/lineage.stet answers for sources and holders. src/history.stet finds the changes that a query depends on, and src/spread.stet replays them for one figure at a time. src/pool.stet has the rule for drawing cents, and src/trails.stet keeps track of `through`.
