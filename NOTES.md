@@ -1,7 +1,7 @@
 # Notes
 
 ## Open questions about the spec
-- **Do the three sizes that sources and holders must answer for also have to work in one history?** Here each is answered, but they multiply. If a buyer of 2,000 businesses is itself split 2,000 ways, the rule for cents calls for 80 million draws, and a query that depends on them gets 422.
+- **What becomes of the years after `last_year` if the seller keeps no share?** Here the sale is accepted, the seller ends as usual, and those years stay with it: its experience and sources show them, and it's listed as their holder. No later change can pass them on, since it has ended, unless the sale is corrected. The alternatives are to refuse such a sale, to keep the seller in business, or to drop those years as a new start does.
 
 ## Rules that must always hold
 1. After an acquisition or a merger, the successor inherits exactly the sum of its predecessors' payroll and losses, for each year.
@@ -13,11 +13,14 @@
 7. For each year, an entity's sources add up to what it carries, to the cent.
 8. For each year that has begun, an entity's holders and dropped figures add up to what it reported, to the cent, and no part is negative.
 9. Sources and holders agree: what one entity's sources show from another is what that other's holders show for it.
+10. A buyer gets nothing from a partial sale for any year after its `last_year`, in experience, sources or holders.
+11. A sale without `last_year`, including one that was saved before there was such a field, divides every year that began before its date.
 
 ## Other rules
-- The year in which a transfer falls isn't prorated. A change passes on every calendar year that began before its date, whole. So a partial sale on 1 July shares all of that year, even what the seller earns afterward, and one on 1 January shares none of it.
+- The year in which a transfer falls isn't prorated. A change passes on every calendar year that began before its date, whole. So a partial sale on 1 July shares all of that year, even what the seller earns afterward, unless its `last_year` is earlier. One on 1 January shares none of it, whatever its `last_year`.
 - A new start drops only what the closed business still carries. What its successor had bought from it earlier stays, or a closure would wash out bad losses.
 - A write and its rebuild are one transaction, so a correction that's past the limits in README.md is refused with 413 or 422. After 20 to 25 sales among the same 5,000 owners, the first can't be corrected until later ones are withdrawn.
+- The three sizes that sources and holders must answer for are separate histories. Where they multiply past the limit, as when a buyer of 2,000 businesses is split 2,000 ways, a query gets 422.
 - Rebuilds are recorded only in the log, which can lose lines.
 - A predecessor ends on the transfer date, unless it keeps a share in a partial sale. A business that reopens needs a new id.
 - Analysts report each entity's own payroll and losses to this service.
@@ -25,7 +28,7 @@
 - Everyone who has a token may read and change everything.
 - Changes on the same date take effect in the order that they were first recorded, and a correction keeps its place. To reorder two, withdraw one and record it again.
 - A change may be dated in the future. It then shows only in queries as of that date or later, but conflicts with it are refused at once.
-- A partial sale divides all that the seller carries, including what it had inherited.
+- A partial sale divides all that the seller carries up to its `last_year`, including what it had inherited. Later years stay with the seller, whether it reported or inherited them.
 - Each share is rounded down to a cent. The cents left over go to the shares that lost the most, and in a tie to the earlier id.
 - A party's share is drawn from the seller's sources, separately for each year's payroll and losses. Parties draw in order of id, including a seller that keeps a share. Each draws in proportion to what the sources still have undrawn, rounded down to a cent. Its remaining cents come one each from the sources that lost the most, and in a tie from the earlier id.
 - `through` has a change only if it moved or divided at least a cent of what the item lists. So it leaves out one that touched only years outside the rating period, and a sale from which the holder drew nothing of that source's.
