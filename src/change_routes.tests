@@ -2,7 +2,7 @@ import tasks
 import server/scenarios { kill, start }
 import ./scenes {
   acquisition, add_entity, analyst, carried, merger, new_start, partial_sale, add_change, report,
-  with_server,
+  with_last_year, with_server,
 }
 
 with scenarios
@@ -58,6 +58,52 @@ test "a malformed change is refused" {
     ] {
       expect analyst().post("/changes", change).status() == 400
     }
+  })
+}
+
+test "a sale is shown with its last year only if it has one" {
+  (sent, shown) = each(
+    ("2023", `,"last_year":2023`),
+    ("1900", `,"last_year":1900`),
+    ("2199", `,"last_year":2199`),
+    ("null", ""),
+  )
+
+  with_server(() => {
+    for id in ["a", "b"] { add_entity(id) }
+    sale = partial_sale("2024-01-15", "a", [("a", 70), ("b", 30)])
+    reply = analyst().post("/changes", with_last_year(sale, sent))
+    expect reply.status() == 201
+    id = reply.text_at("id")
+    expect reply.body.replace(id, "ID")
+      == `{"rule":"partial_sale","id":"ID","date":"2024-01-15","predecessor":"a",`
+        + `"shares":{"a":70.00,"b":30.00}`
+        + shown
+        + "}"
+    expect analyst().get("/changes/{id}").body == reply.body
+    expect analyst().get("/changes").json_at("changes.0") == reply.body
+  })
+}
+
+test "a last year is refused unless it's a partial sale's, and a whole number from 1900 to 2199" {
+  with_server(() => {
+    for id in ["a", "b", "c"] { add_entity(id) }
+    sale = partial_sale("2024-01-15", "a", [("a", 70), ("b", 30)])
+    for last_year in ["1899", "2200", "2023.5", `"soon"`, `"2023"`, `""`, "true", "[2023]"] {
+      expect analyst().post("/changes", with_last_year(sale, last_year)).status() == 400
+    }
+
+    for change in [
+      acquisition("2024-01-15", "a", "b"),
+      merger("2024-01-15", ["a", "b"], "c"),
+      new_start("2024-01-15", "a", "b"),
+    ] {
+      for last_year in ["2023", "null"] {
+        expect analyst().post("/changes", with_last_year(change, last_year)).status() == 400
+      }
+    }
+
+    expect analyst().get("/changes").int_at("changes.size") == 0
   })
 }
 

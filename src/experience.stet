@@ -49,6 +49,19 @@ pub fn add(edit total: Experience, more: Experience) {
   }
 }
 
+// Removes the years after `last_year`, and returns them.
+pub fn remove_after(edit experience: Experience, last_year: Year) -> Experience {
+  claim every year: Year, measure: Measure {
+    spec whole = cents(old experience, year, measure)
+    (cents(experience, year, measure), cents(result, year, measure))
+      == if year <= last_year { (whole, 0) } else { (0, whole) }
+  }
+
+  later = experience.filter((year, _) => year > last_year)
+  experience.retain((year, _) => year <= last_year)
+  later
+}
+
 // Returns one part for each weight. The cents that rounding down leaves over go to the parts that
 // lost the most by it, or to the earlier of two that lost the same.
 pub fn split(whole: Experience, weights: [Int]) -> List<Experience> {

@@ -1,7 +1,7 @@
 import server/scenarios { kill, set_disk_fault, start }
 import ./scenes {
   acquisition, add_change, add_entity, analyst, carried, experience_of, merger, new_start,
-  partial_sale, report, with_server, years_at,
+  partial_sale, report, with_last_year, with_server, years_at,
 }
 
 with scenarios
@@ -45,6 +45,29 @@ test "a sale on 1 January leaves the seller all of that year" {
     _ = add_change(partial_sale("2023-01-01", "a", [("a", 75), ("b", 25)]))
     expect carried("a", "2023-01-01") == "2022 75.00 7.50, 2023 60.00 6.00"
     expect carried("b", "2023-01-01") == "2022 25.00 2.50"
+  })
+}
+
+test "a sale's last year doesn't reach a year that hadn't begun" {
+  with_server(() => {
+    add_entity("a", [(2022, "100", "10"), (2023, "60", "6")])
+    add_entity("b")
+    _ = add_change(with_last_year(partial_sale("2023-01-01", "a", [("a", 75), ("b", 25)]), "2023"))
+    expect carried("a", "2024-01-01") == "2022 75.00 7.50, 2023 60.00 6.00"
+    expect carried("b", "2024-01-01") == "2022 25.00 2.50"
+  })
+}
+
+test "a year of zeros after a sale's last year is listed for the seller alone" {
+  with_server(() => {
+    add_entity("a", [(2022, "0", "0"), (2023, "0", "0")])
+    add_entity("b")
+    _ = add_change(with_last_year(partial_sale("2024-01-01", "a", [("a", 75), ("b", 25)]), "2022"))
+    expect carried("a", "2024-01-01") == "2022 0.00 0.00, 2023 0.00 0.00"
+    expect carried("b", "2024-01-01") == "2022 0.00 0.00"
+    for id in ["a", "b"] {
+      expect years_at(experience_of(id, "2024-01-01"), "inherited.0.years") == "2022 0.00 0.00"
+    }
   })
 }
 

@@ -4,8 +4,8 @@ import server/scenarios { Reply, anonymous, kill, start }
 import ./experience { Figures }
 import ./lineage { Drop, Item }
 import ./scenes {
-  acquisition, add_change, add_entity, analyst, carried, merger, new_start, partial_sale, report,
-  with_server,
+  acquisition, add_change, add_entity, analyst, carried, experience_of, merger, new_start,
+  partial_sale, report, with_last_year, with_server, years_at,
 }
 
 with scenarios
@@ -252,6 +252,111 @@ test "a change is listed only if it moved some of the listed cents" {
     expect sources("c", "").int_at("sources.0.years.size") == 2
     expect outline(sources("c", "first_year=2023"), letters) == "a [A] 10/0 = 10/0"
     expect outline(sources("c", "last_year=2021"), letters) == " = 0/0"
+  })
+}
+
+const end_of_2024 = "2024-12-31"
+
+fn sale_to_gale() -> Text {
+  partial_sale("2024-01-15", "fern", [("fern", 70), ("gale", 30)])
+}
+
+// The sale stops at 2023, and Fern then has a bad year.
+fn sell_to_gale() -> Letters {
+  add_entity("fern", [(2023, "500000", "90000")])
+  add_entity("gale")
+  var letters = Letters()
+  record(edit letters, "T", with_last_year(sale_to_gale(), "2023"))
+  expect report("fern", 2024, "700000", "400000").status() == 200
+  letters
+}
+
+fn first_inherited(id: Str) -> Text {
+  years_at(experience_of(id, end_of_2024), "inherited.0.years")
+}
+
+fn expect_2023_alone_is_divided(letters: Letters) {
+  expect carried("gale", end_of_2024) == "2023 150000.00 27000.00"
+  expect carried("fern", end_of_2024) == "2023 350000.00 63000.00, 2024 700000.00 400000.00"
+  expect first_inherited("gale") == "2023 150000.00 27000.00"
+  expect first_inherited("fern") == "2023 350000.00 63000.00"
+  expect outline(holders("fern", "as_of={end_of_2024}"), letters, "holders")
+    == "fern [T] 1050000/463000, gale [T] 150000/27000 = 1200000/490000"
+  expect outline(holders("fern", "as_of={end_of_2024}&first_year=2024"), letters, "holders")
+    == "fern [] 700000/400000 = 700000/400000"
+}
+
+test "a sale divides the years up to its last, which a correction can remove, alter or add" {
+  with_server(() => {
+    letters = sell_to_gale()
+    path = "/changes/{letters.key_at(0)}"
+    expect_2023_alone_is_divided(letters)
+
+    for change in [sale_to_gale(), with_last_year(sale_to_gale(), "2030")] {
+      reply = analyst().put(path, change)
+      expect reply.status() == 200 and reply.contains("last_year") == change.contains("last_year")
+      expect carried("gale", end_of_2024) == "2023 150000.00 27000.00, 2024 210000.00 120000.00"
+    }
+
+    expect analyst().put(path, with_last_year(sale_to_gale(), "2022")).status() == 200
+    expect carried("gale", end_of_2024) == "" and first_inherited("gale") == ""
+
+    expect analyst().put(path, with_last_year(sale_to_gale(), "2023")).status() == 200
+    kill()
+    start([])
+    expect analyst().get(path).int_at("last_year") == 2023
+    expect_2023_alone_is_divided(letters)
+  })
+}
+
+test "a sale leaves alone the later years that were inherited, and the next sale divides them" {
+  with_server(() => {
+    var letters = sell_to_gale()
+    add_entity("hill", [(2023, "100000", "0.03"), (2024, "4000", "1000")])
+    purchase = acquisition("2024-01-10", "hill", "fern")
+    record(edit letters, "A", purchase)
+    expect carried("gale", end_of_2024) == "2023 180000.00 27000.01"
+    expect outline(sources("gale", "as_of={end_of_2024}"), letters)
+      == "fern [T] 150000/27000, hill [A T] 30000/0.01 = 180000/27000.01"
+    expect carried("fern", end_of_2024) == "2023 420000.00 63000.02, 2024 704000.00 401000.00"
+    expect outline(holders("hill", "as_of={end_of_2024}&first_year=2024"), letters, "holders")
+      == "fern [A] 4000/1000 = 4000/1000"
+
+    add_entity("ivy")
+    record(edit letters, "U", partial_sale("2025-01-01", "fern", [("fern", 50), ("ivy", 50)]))
+    expect_ivy_has_half(letters)
+
+    // A correction that's refused changes none of that.
+    [sale_id, purchase_id, _] = letters.keys() else panic("three changes were recorded")
+    for last_year in ["1899", "2200", "2023.5", `"soon"`] {
+      corrected = with_last_year(sale_to_gale(), last_year)
+      expect analyst().put("/changes/{sale_id}", corrected).status() == 400
+    }
+
+    expect analyst().put("/changes/{purchase_id}", with_last_year(purchase, "2023")).status() == 400
+    expect_ivy_has_half(letters)
+  })
+}
+
+fn expect_ivy_has_half(letters: Letters) {
+  expect carried("ivy", "2025-01-01") == "2023 210000.00 31500.01, 2024 352000.00 200500.00"
+  expect outline(sources("ivy", "as_of=2025-01-01&first_year=2024"), letters)
+    == "fern [U] 350000/200000, hill [A U] 2000/500 = 352000/200500"
+}
+
+test "a seller that keeps no share ends, and still holds the years after the sale's last" {
+  with_server(() => {
+    add_entity("a", [(2023, "100", "10"), (2024, "60", "6")])
+    for id in ["b", "c"] { add_entity(id) }
+    var letters = Letters()
+    sale = partial_sale("2024-07-01", "a", [("b", 50), ("c", 50)])
+    record(edit letters, "S", with_last_year(sale, "2023"))
+    expect carried("a", end_of_2024) == "2024 60.00 6.00"
+    expect carried("b", end_of_2024) == "2023 50.00 5.00"
+    expect outline(sources("a", ""), letters) == "a [] 60/6 = 60/6"
+    expect whereabouts(holders("a", ""), letters)
+      == "ended 2024-07-01, dropped [], held by a [] 60/6, b [S] 50/5, c [S] 50/5 = 160/16"
+    expect analyst().post("/changes", acquisition("2025-01-01", "a", "b")).status() == 409
   })
 }
 

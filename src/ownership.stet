@@ -33,8 +33,9 @@ pub data Merger { predecessors: Predecessors, successor: EntityId }
 
 pub type Predecessors = Set<EntityId> where it.size >= 2, "must name at least two entities"
 
-// A seller that stays in business is one of its own successors, with the share that it keeps.
-pub data PartialSale { predecessor: EntityId, shares: Shares }
+// A seller that stays in business is one of its own successors, with the share that it keeps. Any
+// years after `last_year` stay with the seller, even if it ends.
+pub data PartialSale { predecessor: EntityId, shares: Shares, last_year: Year? = none }
 
 pub type Percent = Decimal(2)
 pub type Share = Percent where 0 < it < 100, "must be more than 0 and less than 100"
@@ -62,6 +63,11 @@ pub spec fn Terms.is_successor(self, entity: EntityId) -> Bool {
 
 pub spec fn Terms.is_party(self, entity: EntityId) -> Bool {
   @is_predecessor(entity) or @is_successor(entity)
+}
+
+// Whether it's a sale that stops short of this year.
+pub spec fn Terms.leaves_alone(self, year: Year) -> Bool {
+  self is :partial_sale(sale) and sale.last_year is some(last_year) and year > last_year
 }
 
 pub fn Terms.predecessors(self) -> Set<EntityId> {
@@ -115,6 +121,18 @@ pub fn Terms.takes_from(self, entity: EntityId) -> Bool {
 
 // The predecessors that don't stay in business.
 pub fn Terms.ended(self) -> Set<EntityId> { @predecessors().difference(@successors()) }
+
+fn Terms.last_year(self) -> Year? {
+  :partial_sale(sale) = self else return none
+  sale.last_year
+}
+
+// Whether it moves, divides or drops what its predecessors carry for this year.
+pub fn Change.applies_to(self, year: Year) -> Bool {
+  claim result == (began_before(year, @date) and not @terms.leaves_alone(year))
+
+  began_before(year, @date) and year <= (@terms.last_year() else year)
+}
 
 // A change takes effect as its day starts, so one on 1 January leaves that year alone.
 pub fn began_before(year: Year, date: Date) -> Bool {

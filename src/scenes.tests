@@ -68,6 +68,11 @@ pub fn partial_sale(date: Str, predecessor: Str, shares: [(Text, Percent)]) -> T
     .finish()
 }
 
+// Adds a `last_year` to a change. It's given as JSON, so that it needn't be a valid one.
+pub fn with_last_year(change: Str, last_year: Str) -> Text {
+  "{change.trim_suffix("}")},\"last_year\":{last_year}}"
+}
+
 // Records a change that has to be accepted, and returns its id.
 pub fn add_change(change: Str) -> Text {
   reply = analyst().post("/changes", change)

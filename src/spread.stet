@@ -2,7 +2,7 @@
 import maps
 import ./experience { Dollars, Measure, Year, cents }
 import ./history { History }
-import ./ownership { EntityId, Shares, Terms, began_before }
+import ./ownership { EntityId, Shares, Terms }
 import ./pool { Lot, Pool, cents_from }
 import ./trails { StepNumber, Trails, unmoved }
 
@@ -45,7 +45,7 @@ pub fn follow(history: History, year: Year, measure: Measure, edit trails: Trail
       spread.total_from(each) == reported(history, each, year, measure)
     }
 
-    if began_before(year, change.date) { spread.apply(step, change.terms, edit trails) }
+    if change.applies_to(year) { spread.apply(step, change.terms, edit trails) }
   }
 
   spread

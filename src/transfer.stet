@@ -17,7 +17,7 @@ pub fn Terms.transfer(self, edit carried: Holdings) -> Holdings {
   claim @is_obeyed(old carried, carried, result)
 
   spec before = carried
-  inherited = @inheritances(withdraw(edit carried, @predecessors()))
+  inherited = @inheritances(withdraw(edit carried, @predecessors(), @last_year()))
   deposit(edit carried, inherited)
   prove every entity: EntityId { inherited.has(entity) == @is_successor(entity) }
   prove every year: Year, measure: Measure {
@@ -32,7 +32,8 @@ pub fn Terms.transfer(self, edit carried: Holdings) -> Holdings {
   inherited
 }
 
-// Rules 1 to 3, for what's carried before and after a change, and what its successors inherit.
+// Rules 1 to 3, 10 and 11, for what's carried before and after a change, and what its successors
+// inherit.
 pub spec fn Terms.is_obeyed(self, before: Holdings, after: Holdings, inherited: Holdings) -> Bool {
   opaque
   (every entity: EntityId { inherited.has(entity) == @is_successor(entity) })
@@ -43,7 +44,8 @@ pub spec fn Terms.is_obeyed(self, before: Holdings, after: Holdings, inherited: 
     }
 }
 
-// A predecessor keeps only its stated share, and a successor adds to what it had.
+// A predecessor keeps only its stated share and the years that a sale leaves alone, and a successor
+// adds to what it had.
 spec fn Terms.adds_to_the_kept(
   self,
   before: Holdings,
@@ -53,7 +55,8 @@ spec fn Terms.adds_to_the_kept(
   measure: Measure,
 ) -> Bool {
   every entity: EntityId {
-    spec kept = if @is_predecessor(entity) { 0 } else { cents_of(before, entity, year, measure) }
+    spec gives_up = @is_predecessor(entity) and not @leaves_alone(year)
+    spec kept = if gives_up { 0 } else { cents_of(before, entity, year, measure) }
     cents_of(after, entity, year, measure) == kept + cents_of(inherited, entity, year, measure)
   }
 }
@@ -70,17 +73,19 @@ spec fn Terms.keeps_the_total(
   total_cents(after, year, measure) == total_cents(before, year, measure) - dropped
 }
 
+// What the predecessors give up between them.
 spec fn Terms.cents_of_predecessors(self, holdings: Holdings, year: Year, measure: Measure) -> Int {
   match self {
     :acquisition(handover) | :new_start(handover) =>
       cents_of(holdings, handover.predecessor, year, measure)
     :merger(merger) =>
       merger.predecessors.keys().sum(each => cents_of(holdings, each, year, measure))
+    :partial_sale(_) if @leaves_alone(year) => 0
     :partial_sale(sale) => cents_of(holdings, sale.predecessor, year, measure)
   }
 }
 
-// What each rule says that its successors inherit, if the predecessors had `whole` between them.
+// What each rule says that its successors inherit, if the predecessors give up `whole`.
 spec fn Terms.follows_rule(
   self,
   inherited: Holdings,
@@ -98,20 +103,22 @@ spec fn Terms.follows_rule(
   }
 }
 
-// Takes these entities' experience out of `holdings`, and returns it.
-fn withdraw(edit holdings: Holdings, entities: Set<EntityId>) -> Holdings {
+// Takes these entities' experience out of `holdings`, up to `last_year` if there is one, and
+// returns it.
+fn withdraw(edit holdings: Holdings, entities: Set<EntityId>, last_year: Year?) -> Holdings {
   claim every year: Year, measure: Measure {
-    total_cents(result, year, measure)
-        == entities.keys().sum(each => cents_of(old holdings, each, year, measure))
+    spec whole = entities.keys().sum(each => cents_of(old holdings, each, year, measure))
+    total_cents(result, year, measure) == (if is_after(year, last_year) { 0 } else { whole })
       and total_cents(holdings, year, measure) + total_cents(result, year, measure)
         == total_cents(old holdings, year, measure)
   }
 
   claim every entity: EntityId {
-    identical(
-      holdings.get(entity),
-      if entities.has(entity) { none } else { (old holdings).get(entity) },
-    )
+    if entities.has(entity) {
+      keeps_only_later_years(old holdings, holdings, entity, last_year)
+    } else {
+      identical(holdings.get(entity), (old holdings).get(entity))
+    }
   }
 
   var taken = Holdings()
@@ -119,24 +126,41 @@ fn withdraw(edit holdings: Holdings, entities: Set<EntityId>) -> Holdings {
   for done, id in ids {
     invariant every entity: EntityId {
       if ids[..done].has(entity) {
-        not holdings.has(entity)
+        keeps_only_later_years(old holdings, holdings, entity, last_year)
       } else {
         not taken.has(entity) and identical(holdings.get(entity), (old holdings).get(entity))
       }
     }
 
     invariant every year: Year, measure: Measure {
-      total_cents(taken, year, measure)
-          == ids[..done].sum(each => cents_of(old holdings, each, year, measure))
+      spec whole = ids[..done].sum(each => cents_of(old holdings, each, year, measure))
+      total_cents(taken, year, measure) == (if is_after(year, last_year) { 0 } else { whole })
         and total_cents(holdings, year, measure) + total_cents(taken, year, measure)
           == total_cents(old holdings, year, measure)
     }
 
-    if holdings.swap_remove(id) is some(held) { taken[id] = held }
+    var held = holdings.swap_remove(id) else continue
+    if last_year is some(last) { holdings[id] = experience.remove_after(edit held, last) }
+    taken[id] = held
   }
 
   taken
 }
+
+spec fn keeps_only_later_years(
+  was: Holdings,
+  now: Holdings,
+  entity: EntityId,
+  last_year: Year?,
+) -> Bool {
+  if last_year is none { return not now.has(entity) }
+  every year: Year, measure: Measure {
+    cents_of(now, entity, year, measure)
+      == if is_after(year, last_year) { cents_of(was, entity, year, measure) } else { 0 }
+  }
+}
+
+spec fn is_after(year: Year, last_year: Year?) -> Bool { last_year is some(last) and year > last }
 
 fn deposit(edit holdings: Holdings, more: Holdings) {
   claim every year: Year, measure: Measure, entity: EntityId {
