@@ -44,7 +44,7 @@ fn Search.go_back(edit self, state: State, latest: EntryKey?) {
     if not began_before(@first_year, date) or @gone_back.has(key) { continue }
     @gone_back.add(key)
     waiting.push(timeline.around_change(state.ledger, key).previous)
-    if @explained.has(id) { continue }
+    if @explained.has(id) or @ignores(state, id) { continue }
     terms = stored(state, id).terms
     if terms is :new_start(_) { continue }
     @explained.add(id)
@@ -63,7 +63,7 @@ fn Search.go_forward(edit self, state: State, first: EntryKey?, as_of: Date) {
     (holder, date, id) = key
     if date > as_of or @gone_forward.has(key) { continue }
     @gone_forward.add(key)
-    if not passes_on(state, id, holder) {
+    if not passes_on(state, id, holder) or @ignores(state, id) {
       waiting.push(timeline.around_change(state.ledger, key).next)
       continue
     }
@@ -79,6 +79,13 @@ fn Search.go_forward(edit self, state: State, first: EntryKey?, as_of: Date) {
       waiting.push(timeline.around_change(state.ledger, (successor, date, id)).next)
     }
   }
+}
+
+// A sale that stops short of the first year leaves all the later ones alone too. Like `passes_on`,
+// this mustn't copy the change.
+fn Search.ignores(self, state: State, id: ChangeId) -> Bool {
+  state.changes.read(id, change => not change.applies_to(@first_year))
+    else panic("an entry's change is stored")
 }
 
 fn Search.finish(self, state: State) -> History {

@@ -1,7 +1,7 @@
 import json
 import ./ledger
 import ./ownership { Terms }
-import ./scenes { acquisition, merger, new_start, partial_sale }
+import ./scenes { acquisition, merger, new_start, partial_sale, with_last_year }
 import ./state { Entity }
 
 fn day(text: Str) -> Date { json.decode<Date>(json.quote(text)) }
@@ -54,4 +54,20 @@ test "an entity's future has other sources only where they're divided along with
     == "failed reopened | failing"
   expect ahead(sample(), "a", day("2029-12-31"), 1900).outline() == "old sale merger | a older"
   expect ahead(sample(), "a", day("2030-01-01"), 2021).outline() == " | a"
+}
+
+test "a sale that stops short of the first year is left out, with all that it would bring in" {
+  state = records([
+    ("old", acquisition("2024-01-10", "older", "a")),
+    ("sale", with_last_year(partial_sale("2024-01-15", "a", [("a", 70), ("b", 30)]), "2023")),
+    ("resale", acquisition("2025-01-01", "b", "c")),
+    ("rest", acquisition("2025-01-01", "a", "d")),
+  ])
+
+  as_of = day("2025-01-01")
+  expect behind(state, "c", as_of, 2023).outline() == "old sale resale | a b c older"
+  expect behind(state, "c", as_of, 2024).outline() == "resale | b c"
+  expect behind(state, "d", as_of, 2024).outline() == "old rest | a d older"
+  expect ahead(state, "a", as_of, 2023).outline() == "old sale resale rest | a older"
+  expect ahead(state, "a", as_of, 2024).outline() == "rest | a"
 }
