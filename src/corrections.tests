@@ -8,8 +8,8 @@ import ./scenes { figures }
 
 pub type Rule = acquisition | merger | partial_sale | new_start
 
-// What's wrong with the records of that first change.
-pub type Mistake = wrong_rule | wrong_date | never_happened | unreported_year
+// What's wrong with the records of that first change, or for `wrong_last_year`, of the sale to c.
+pub type Mistake = wrong_rule | wrong_date | never_happened | unreported_year | wrong_last_year
 
 pub data Case { rule: Rule, mistake: Mistake }
 
@@ -21,10 +21,12 @@ fn Rule.deal(self) -> Deal {
   match self {
     :acquisition => :acquisition(:a, :d)
     :merger => :merger([:a, :b], :d)
-    :partial_sale => :partial_sale(:a, [(:d, 6_000), (:c, 4_000)])
+    :partial_sale => :partial_sale(:a, [(:d, 6_000), (:c, 4_000)], none)
     :new_start => :new_start(:a, :d)
   }
 }
+
+fn sale_to_c(last_year: Int?) -> Deal { :partial_sale(:d, [(:d, 7_500), (:c, 2_500)], last_year) }
 
 // The records with no mistake, unless it's that the change is there at all. It's recorded last.
 fn Rule.records(self) -> Model {
@@ -37,7 +39,7 @@ fn Rule.records(self) -> Model {
     ]),
     changes: [
       Recorded { id: "", day: :early_2023, deal: :acquisition(:d, :e) },
-      Recorded { id: "", day: :early_2022, deal: :partial_sale(:d, [(:d, 7_500), (:c, 2_500)]) },
+      Recorded { id: "", day: :early_2022, deal: sale_to_c(none) },
       Recorded { id: "", day: :mid_2021, deal: @deal() },
     ],
   }
@@ -58,6 +60,10 @@ pub fn Case.set_up(self, send: fn(Call) -> Outcome) -> Correction {
     :wrong_date => before.changes[2].day = :mid_2022  // This is after the sale to c.
     :never_happened => _ = after.changes.pop()
     :unreported_year => _ = before.own.swap_remove((:a, 2021))
+    :wrong_last_year => {
+      before.changes[1].deal = sale_to_c(2019)
+      after.changes[1].deal = sale_to_c(2020)
+    }
   }
 
   enter(edit before, send)
@@ -67,6 +73,8 @@ pub fn Case.set_up(self, send: fn(Call) -> Outcome) -> Correction {
     :wrong_rule | :wrong_date => (put(path, body_of(:mid_2021, @rule.deal())), 200)
     :never_happened => (Call { method: "DELETE", path }, 204)
     :unreported_year => (put("/entities/a/years/2021", figures("50", "5")), 200)
+    :wrong_last_year =>
+      (put("/changes/{before.changes[1].id}", body_of(:early_2022, sale_to_c(2020))), 200)
   }
 
   Correction { mistake: @mistake, call, done, before, after }
@@ -120,6 +128,7 @@ fn Correction.is_stored(self, send: fn(Call) -> Outcome) -> Bool {
     :wrong_date => stored.at("date").text() == @after.changes[2].day.text
     :never_happened => reply.status == 404
     :unreported_year => stored.at("own").items().count() == 2
+    :wrong_last_year => stored.at("last_year").int() == 2020
   }
 }
 

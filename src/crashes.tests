@@ -60,6 +60,11 @@ test "whatever fails, a late report is all or nothing, and is kept if it's ackno
   correct_under_faults(:unreported_year)
 }
 
+test "whatever fails, a new last year is all or nothing, and is kept if it's acknowledged" {
+  set_time_limit(5m)
+  correct_under_faults(:wrong_last_year)
+}
+
 test "a power failure while a correction is being synced leaves it whole or undone" {
   case = each_case()
   with_server(() => {

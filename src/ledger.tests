@@ -27,6 +27,7 @@ fn random_terms(edit rng: random.Rng) -> Terms {
   var shuffled = copy ids
   rng.shuffle(edit shuffled)
   [w, x, y, z] = shuffled else panic("there are four")
+  last_year = if rng.below(2) == 0 { none } else { some(pick(edit rng, years)) }
   match rng.below(6) {
     0 => :acquisition(Handover { predecessor: w, successor: x })
     1 => :new_start(Handover { predecessor: w, successor: x })
@@ -34,10 +35,12 @@ fn random_terms(edit rng: random.Rng) -> Terms {
     3 => :partial_sale(PartialSale {
       predecessor: w,
       shares: Map.of_pairs([(x, 0.01), (y, 99.99)]),
+      last_year,
     })
     else => :partial_sale(PartialSale {
       predecessor: w,
       shares: Map.of_pairs([(w, 33.33), (x, 33.33), (y, 33.34)]),
+      last_year,
     })
   }
 }

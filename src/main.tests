@@ -31,12 +31,16 @@ fn random_deal(edit rng: Rng) -> Deal {
   rng.shuffle(edit names)
   if rng.below(8) == 0 { names[1] = names[pick(edit rng, [0, 2])] }
   count = 2 + rng.below(4)
+  last_year = if rng.below(2) == 0 { none } else { some(2019 + rng.below(5)) }
   match rng.below(8) {
     0 => :acquisition(names[0], names[1])
     1 | 2 => :merger(copy names[1..1 + count], names[0])
     3 => :new_start(names[0], names[1])
-    4 => :partial_sale(names[0], random_shares(edit rng, names[1..1 + count]))
-    else => :partial_sale(pick(edit rng, names[..count]), random_shares(edit rng, names[..count]))
+    4 => :partial_sale(names[0], random_shares(edit rng, names[1..1 + count]), last_year)
+    else => {
+      seller = pick(edit rng, names[..count])
+      :partial_sale(seller, random_shares(edit rng, names[..count]), last_year)
+    }
   }
 }
 

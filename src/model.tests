@@ -17,7 +17,7 @@ pub table Day | text: Str    | year: Int | last_year_passed_on: Int {
 pub type Deal =
   | acquisition(from: Business, to: Business)
   | merger(from: List<Business>, to: Business)
-  | partial_sale(from: Business, shares: List<(Business, Int)>)
+  | partial_sale(from: Business, shares: List<(Business, Int)>, last_year: Int?)
   | new_start(from: Business, to: Business)
 
 pub data Recorded { id: Text, day: Day, deal: Deal }
@@ -29,7 +29,7 @@ pub fn Deal.rule(self) -> Text {
   match self {
     :acquisition(_, _) => "acquisition"
     :merger(_, _) => "merger"
-    :partial_sale(_, _) => "partial_sale"
+    :partial_sale(_, _, _) => "partial_sale"
     :new_start(_, _) => "new_start"
   }
 }
@@ -39,14 +39,20 @@ pub fn Deal.sides(self) -> (List<Business>, List<Business>) {
   match self {
     :acquisition(from, to) | :new_start(from, to) => ([from], [to])
     :merger(from, to) => (from, [to])
-    :partial_sale(from, shares) => ([from], shares.map(share => share.0))
+    :partial_sale(from, shares, _) => ([from], shares.map(share => share.0))
   }
 }
 
 pub fn Deal.is_well_formed(self) -> Bool {
   (from, to) = @sides()
-  named = if self is :partial_sale(_, _) { to } else { from + to }
+  named = if self is :partial_sale(_, _, _) { to } else { from + to }
   Set.of(named).size == named.size
+}
+
+// A last year only narrows a sale.
+pub fn Recorded.leaves_alone(self, year: Year) -> Bool {
+  if @deal is :partial_sale(_, _, some(last_year)) and year > last_year { return true }
+  year > @day.last_year_passed_on
 }
 
 pub fn Model.in_order(self) -> List<Recorded> { @changes.sorted_by(change => Int(change.day)) }
@@ -121,12 +127,12 @@ fn Model.follow(self, as_of: Day, year: Year, figure: Int) -> Trace {
   }
 
   for change in @in_order() {
-    if Int(change.day) > Int(as_of) or year > change.day.last_year_passed_on { continue }
+    if Int(change.day) > Int(as_of) or change.leaves_alone(year) { continue }
     var whole = 0
     for from in change.deal.sides().0 { whole += replace(edit held[Int(from)], 0) }
     gains: List<(Business, Int)> = match change.deal {
       :acquisition(_, to) | :merger(_, to) => [(to, whole)]
-      :partial_sale(_, shares) => divide(whole, shares)
+      :partial_sale(_, shares, _) => divide(whole, shares)
       :new_start(_, _) => []
     }
 

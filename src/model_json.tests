@@ -4,18 +4,18 @@ import ./experience { Figures, YearView }
 import ./model { Answer, Day, Deal, Inheritance, all_figures }
 import ./model_lineage { Lineage, Part }
 import ./ownership
-import ./scenes { acquisition, merger, new_start, partial_sale }
+import ./scenes { acquisition, merger, new_start, partial_sale, with_last_year }
 
 pub fn body_of(day: Day, deal: Deal) -> Text {
   match deal {
     :acquisition(from, to) => acquisition(day.text, from.name, to.name)
     :new_start(from, to) => new_start(day.text, from.name, to.name)
     :merger(from, to) => merger(day.text, from.map(each => Text(each.name)), to.name)
-    :partial_sale(from, shares) => partial_sale(
-      day.text,
-      from.name,
-      shares.map(((to, share)) => (Text(to.name), ownership.Percent.units(share))),
-    )
+    :partial_sale(from, shares, last_year) => {
+      percents = shares.map(((to, share)) => (Text(to.name), ownership.Percent.units(share)))
+      sale = partial_sale(day.text, from.name, percents)
+      if last_year is some(year) { with_last_year(sale, "{year}") } else { sale }
+    }
   }
 }
 

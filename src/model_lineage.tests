@@ -63,7 +63,7 @@ fn follow(model: Model, as_of: Day, figure: Int) -> List<Piece> {
   })
 
   for change in model.in_order() {
-    if Int(change.day) > Int(as_of) or year > change.day.last_year_passed_on { continue }
+    if Int(change.day) > Int(as_of) or change.leaves_alone(year) { continue }
     sellers = change.deal.sides().0.map(from => Text(from.name))
     var moving = pieces.filter(piece => sellers.has(piece.owner))
     pieces.retain(piece => not sellers.has(piece.owner))
@@ -71,7 +71,7 @@ fn follow(model: Model, as_of: Day, figure: Int) -> List<Piece> {
     pieces.append(match change.deal {
       :acquisition(_, to) | :merger(_, to) => moving.map(piece => Piece { ..piece, owner: to.name })
       :new_start(_, _) => moving.map(piece => Piece { ..piece, owner: change.id })
-      :partial_sale(_, shares) => sell(moving, shares, figure)
+      :partial_sale(_, shares, _) => sell(moving, shares, figure)
     })
   }
 
