@@ -81,6 +81,19 @@ def split_and_merge_widely():
     return {"whole": [], "merged": [(year, MOST, Decimal("0.01")) for year in years]}
 
 
+def narrow_a_wide_sale():
+    """A 5,000-way sale of the years up to 2019 is corrected to stop a year sooner."""
+    shares = {f"{n:x}": 0.02 for n in range(5000, 9999)} | {"seller": 0.02}
+    add_entities(["seller"], range(2015, 2025))
+    add_entities(list(shares)[:-1])
+    sale = {"date": DATE, "rule": "partial_sale", "predecessor": "seller", "shares": shares}
+    id = call("POST", "/changes", {**sale, "last_year": 2019})["id"]
+    call("PUT", f"/changes/{id}", {**sale, "last_year": 2018})
+    divided = [(year, MOST // 5000, 0) for year in range(2015, 2019)]
+    kept = [(year, MOST, Decimal("0.01")) for year in range(2019, 2025)]
+    return {"seller": divided + kept, f"{9998:x}": divided}
+
+
 def check(expected):
     for entity, years in expected.items():
         assert carried(entity) == years, f"{entity} has the wrong experience"
@@ -88,7 +101,7 @@ def check(expected):
 
 server = start()
 try:
-    expected = correct_a_long_chain() | split_and_merge_widely()
+    expected = correct_a_long_chain() | split_and_merge_widely() | narrow_a_wide_sale()
     check(expected)
     server.kill()
     server.wait()

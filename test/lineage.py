@@ -110,7 +110,7 @@ def resell_200_times():
 def split_the_buyer_too(parts):
     """2,000 parties each draw from 2,000 sources. That's accepted, but takes too much memory to trace."""
     later = "2026-01-01"
-    record("partial_sale", later, predecessor="buyer", shares={part: 0.05 for part in parts})
+    sale = record("partial_sale", later, predecessor="buyer", shares={part: 0.05 for part in parts})
     check_refused(parts[-1], "sources", later)
     check_refused("seller-0000", "holders", later)
 
@@ -118,6 +118,16 @@ def split_the_buyer_too(parts):
     assert len(ask("partner", "sources", later)) == 2002
     assert len(ask("whole", "holders", later)) == 2000
     assert ask("buyer", "sources", later) == {}
+
+    # Nor do those for the years after its last, once it's corrected to have one.
+    path = f"/changes/{sale}"
+    terms = {name: value for name, value in call("GET", path).items() if name != "id"}
+    call("PUT", path, {**terms, "last_year": 2019})
+    query = f"as_of={later}&first_year=2020"
+    sources = call("GET", f"/entities/{parts[-1]}/sources?{query}")["sources"]
+    assert [item["entity"] for item in sources] == [parts[-1], "whole"]
+    holders = call("GET", f"/entities/seller-0000/holders?{query}")["holders"]
+    assert [item["entity"] for item in holders] == ["buyer", "partner"]
 
 
 def sell_slices_over_and_over():
