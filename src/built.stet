@@ -96,3 +96,38 @@ pub spec fn is_entry_for(
       }
   }
 }
+
+// Rule 10, from the parties' side: a sale does nothing to anyone for a year after its last.
+pub proof fn later_years_stay_put(
+  entities: Entities,
+  changes: Changes,
+  ledger: Ledger,
+  key: EntryKey,
+  year: Year,
+  measure: Measure,
+) {
+  require is_built(entities, changes, ledger), ledger.row(key) is not none
+  claim if changes.row(key.2) is some(change)
+      and change.terms is :partial_sale(sale)
+      and sale.last_year is some(last_year)
+      and year > last_year {
+    is_left_alone(entities, ledger, key, year, measure)
+  }
+
+  if changes.row(key.2) is some(change) and change.terms.leaves_alone(year) {
+    entry_is_left_alone(entities, ledger, key.2, change, key.0, year, measure)
+  }
+}
+
+// Whether the entry's party inherits nothing for that year, and is left with what it carried in.
+spec fn is_left_alone(
+  entities: Entities,
+  ledger: Ledger,
+  key: EntryKey,
+  year: Year,
+  measure: Measure,
+) -> Bool {
+  ledger.row(key) is some(entry)
+    and cents(entry.carried, year, measure) == cents_into(entities, ledger, key, year, measure)
+    and if entry.inherited is some(years) { cents(years, year, measure) == 0 }
+}

@@ -1,4 +1,4 @@
-// Which edits leave a change's entries current.
+// Which edits leave a change's entries current, and what follows if they are.
 part of built
 
 // What an entity carries into a change depends on no entry before its previous one.
@@ -123,6 +123,30 @@ pub proof fn equal_change_is_current(
   } by {
     ownership.equal_terms_agree(
       change.terms, other.terms, transfer.before, transfer.after, transfer.inherited,
+    )
+  }
+}
+
+proof fn entry_is_left_alone(
+  entities: Entities,
+  ledger: Ledger,
+  id: ChangeId,
+  change: Change,
+  party: EntityId,
+  year: Year,
+  measure: Measure,
+) {
+  require is_current(entities, ledger, id, change), change.terms.is_party(party)
+  require change.terms.leaves_alone(year)
+  claim is_left_alone(entities, ledger, (party, change.date, id), year, measure)
+
+  prove every transfer: Transfer {
+    if is_recorded(transfer, entities, ledger, id, change) {
+      is_left_alone(entities, ledger, (party, change.date, id), year, measure)
+    }
+  } by {
+    ownership.nothing_moves(
+      change.terms, transfer.before, transfer.after, transfer.inherited, party, year, measure,
     )
   }
 }

@@ -1,4 +1,4 @@
-// Terms that are equal have the same rules.
+// Terms that are equal have the same rules, and those move nothing that a sale leaves alone.
 part of ownership
 
 // It doesn't matter in which order a merger's predecessors or a sale's shares are written.
@@ -59,4 +59,22 @@ proof fn same_items(entities: Set<EntityId>, others: Set<EntityId>) {
   prove entities.keys().all_distinct(key => key) and others.keys().all_distinct(key => key)
   prove every key in entities.keys() { others.keys().has(key) }
   prove every key in others.keys() { entities.keys().has(key) }
+}
+
+pub proof fn nothing_moves(
+  terms: Terms,
+  before: Holdings,
+  after: Holdings,
+  inherited: Holdings,
+  entity: EntityId,
+  year: Year,
+  measure: Measure,
+) {
+  require terms.is_obeyed(before, after, inherited), terms.leaves_alone(year)
+  claim cents_of(inherited, entity, year, measure) == 0
+  claim cents_of(after, entity, year, measure) == cents_of(before, entity, year, measure)
+
+  prove terms.follows_rule(inherited, 0, year, measure)
+  prove inherited.has(entity) == terms.is_successor(entity)
+  prove terms.adds_to_the_kept(before, after, inherited, year, measure)
 }
