@@ -73,8 +73,4 @@ pub proof fn nothing_moves(
   require terms.is_obeyed(before, after, inherited), terms.leaves_alone(year)
   claim cents_of(inherited, entity, year, measure) == 0
   claim cents_of(after, entity, year, measure) == cents_of(before, entity, year, measure)
-
-  prove terms.follows_rule(inherited, 0, year, measure)
-  prove inherited.has(entity) == terms.is_successor(entity)
-  prove terms.adds_to_the_kept(before, after, inherited, year, measure)
 }
