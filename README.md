@@ -69,8 +69,19 @@ A change has a `date`, a `rule` and that rule's fields:
 |-|-|-|
 | `acquisition` | `predecessor`, `successor` | All of the predecessor's experience |
 | `merger` | `predecessors` (two or more), `successor` | The sum of theirs. If one of the merging businesses survives, it's the successor and not a predecessor |
-| `partial_sale` | `predecessor`, `shares`, as in `{"acme": 62.5, "bolt": 37.5}` | Each successor's percentage, of up to two decimals. They have to add up to 100, so a seller lists itself for the share that it keeps |
+| `partial_sale` | `predecessor`, `shares`, as in `{"acme": 62.5, "bolt": 37.5}`, and optionally `last_year` | Each successor's percentage, of up to two decimals. They have to add up to 100, so a seller lists itself for the share that it keeps |
 | `new_start` | `predecessor`, `successor` | Nothing. The predecessor's experience is dropped |
+
+A partial sale divides every year that began before its date, unless it names the last one that it divides:
+
+```json
+{"date": "2024-01-15", "rule": "partial_sale", "predecessor": "fern",
+ "shares": {"fern": 70, "gale": 30}, "last_year": 2023}
+```
+
+Gale gets 30% of the years up to 2023, and Fern keeps all of 2024, whether it reported or inherited it. The later years aren't in any party's `inherited` item for the sale, and don't put it in a `through`. A later change passes them on as usual. A seller that keeps no share still ends, so it's left holding them.
+
+`last_year` only narrows a sale, and never adds a year that hadn't begun. It's a whole number from 1900 to 2199, and anything else gets 400, as it does under another rule. Null is the same as leaving it out, and a change is shown with it only if it has one. A correction replaces the whole change, so one that leaves it out removes it. A release from before `last_year` won't start on data that has one.
 
 A predecessor ends on the change's date, unless it keeps a share. A write that would contradict the records gets 409, with the `entity` at fault and one of these as its `error`:
 
@@ -95,8 +106,8 @@ The server saves what each change left each of its parties with, in a table call
 - A ledger is *right* if it has nothing but the stored changes' entries, and each change, starting from what its parties carry into it, keeps these rules:
   - After an acquisition or a merger, the successor inherits exactly the sum of its predecessors'.
   - After a new start, it inherits nothing.
-  - After a partial sale, each successor inherits its stated share, to within less than a cent.
-  - A predecessor keeps only its stated share, and a successor adds to what it had.
+  - After a partial sale, each successor inherits its stated share, to within less than a cent. For a year after the sale's `last_year`, nobody inherits a cent, and every party carries just what it did before.
+  - Apart from those years, a predecessor keeps only its stated share. A successor adds to what it had.
   - Together the parties carry exactly as much afterward as before, apart from what a new start drops.
 - Every write that starts from a right ledger leaves a right one, so no successor is left stale. That covers routes that are added later: the rebuild isn't theirs to call, and one that could spoil the ledger fails `stet prove`.
 - Replaying all the changes, as the server does when it starts, gives a right ledger whatever was there before.
@@ -105,12 +116,12 @@ The server saves what each change left each of its parties with, in a table call
 The proofs are about calls that return, and take the store's tables on trust. They stop short of the following, which is **only tested:**
 - Which successor gets a partial sale's odd cent, and whether a year of zeros is listed. So rules 4 and 5 in NOTES.md are proved apart from those two things. Random writes of several edits each give exactly the ledger that's built from nothing.
 - That the total over a whole history is what was reported, less what new starts dropped. The proof is of each change and each own year in it.
-- That a route accepts a valid request and stores what it was sent, and that a response shows what's in the ledger. Random changes, corrections and reports give the same `carried`, `inherited` and refusals as a plain model, on every date that it has and after a restart. They include mergers of up to five, and up to five shares with two decimals.
-- The rest of sources and holders: who is listed with what, which source gives an odd cent, `through`, `ended`, the rating period, and that the two queries agree (rule 9). After random changes, corrections and reports, both match a plain model.
+- That a route accepts a valid request and stores what it was sent, and that a response shows what's in the ledger. Random changes, corrections and reports give the same `carried`, `inherited` and refusals as a plain model, on every date that it has and after a restart. They include mergers of up to five, and sales of up to five shares with two decimals, with and without a `last_year`.
+- The rest of sources and holders: who is listed with what, which source gives an odd cent, `through`, `ended`, the rating period, a sale's `last_year`, and that the two queries agree (rule 9). After random changes, corrections and reports, both match a plain model.
 - That a start does replay the changes, and saves and logs what it mends, whether entries were wrong, missing or left over. That includes a whole ledger of over 64 MiB.
-- Shutdowns. Under every rule, a corrected rule, a date moved past another change, a withdrawal and a late report of a predecessor's year are each made whole or not at all, and kept if they were acknowledged. That's through a simulated SIGTERM, crash, power failure, full disk or failed sync.
+- Shutdowns. Under every rule, a corrected rule or `last_year`, a date moved past another change, a withdrawal and a late report of a predecessor's year are each made whole or not at all, and kept if they were acknowledged. That's through a simulated SIGTERM, crash, power failure, full disk or failed sync.
 - Writes that race, the log's lines, and the need for a token.
-- That the built server handles a chain of 500 sales and a 5,000-way split and merger. It also answers for sources and holders at the three sizes above, and gives 422 past each limit.
+- That the built server handles a chain of 500 sales and a 5,000-way split and merger, and corrects the `last_year` of a 5,000-way sale. It also answers for sources and holders at the three sizes above, and gives 422 past each limit.
 
 **Checked at run time:**
 - Every write is checked for the three conflicts above.
