@@ -107,17 +107,18 @@ The server saves what each change left each of its parties with, in a table call
   - After an acquisition or a merger, the successor inherits exactly the sum of its predecessors'.
   - After a new start, it inherits nothing.
   - After a partial sale, each successor inherits its stated share, to within less than a cent. For a year after the sale's `last_year`, nobody inherits a cent, and every party carries just what it did before.
-  - Apart from those years, a predecessor keeps only its stated share. A successor adds to what it had.
+  - A predecessor keeps nothing but its own share in a partial sale, and any years after that sale's `last_year`. A successor adds to what it had.
   - Together the parties carry exactly as much afterward as before, apart from what a new start drops.
-- Every write that starts from a right ledger leaves a right one, so no successor is left stale. That covers routes that are added later: the rebuild isn't theirs to call, and one that could spoil the ledger fails `stet prove`.
+- Every write that starts from a right ledger leaves a right one, so no successor is left out of date. That holds for any route that's added later, too.
 - Replaying all the changes, as the server does when it starts, gives a right ledger whatever was there before.
-- Tracing a figure through changes never loses or makes up a cent of any source's: what's held and dropped adds up to what the source reported, and no part is negative. In a partial sale, a party never draws more than a source has left, and draws within less than a cent of its proportion. Finding the changes to trace, and which entity gets each part, are only tested.
+- Tracing a figure for sources or holders never loses or makes up a cent: the parts that are held or dropped add up to the source's figure, and none is negative.
+- When a party to a partial sale draws its amount from the seller's sources, no source gives more than it has left. Each gives in proportion to what earlier parties left of it, to within less than a cent. So a party can end up more than a cent from its stated percentage of any one source.
 
-The proofs are about calls that return, and take the store's tables on trust. They stop short of the following, which is **only tested:**
-- Which successor gets a partial sale's odd cent, and whether a year of zeros is listed. So rules 4 and 5 in NOTES.md are proved apart from those two things. Random writes of several edits each give exactly the ledger that's built from nothing.
+The proofs don't promise that a request succeeds, and they trust the store to keep what's saved. The following is **only tested:**
+- That a correction gives exactly the experience that recording it correctly at first would have, and that a restart changes nobody's. The proofs show that the ledger is right afterward, but leave open who gets a partial sale's odd cent, and whether a year of zeros is listed. In the tests, random writes give exactly the ledger that's built from nothing.
 - That the total over a whole history is what was reported, less what new starts dropped. The proof is of each change and each own year in it.
 - That a route accepts a valid request and stores what it was sent, and that a response shows what's in the ledger. Random changes, corrections and reports give the same `carried`, `inherited` and refusals as a plain model, on every date that it has and after a restart. They include mergers of up to five, and sales of up to five shares with two decimals, with and without a `last_year`.
-- The rest of sources and holders: who is listed with what, which source gives an odd cent, `through`, `ended`, the rating period, a sale's `last_year`, and that the two queries agree (rule 9). After random changes, corrections and reports, both match a plain model.
+- The rest of sources and holders: finding the changes and reports to trace, how much each party draws, who is listed with what, what's dropped, and which source gives an odd cent. So are `through`, `ended`, the rating period, a sale's `last_year`, and that the two queries agree. After random changes, corrections and reports, both match a plain model.
 - That a start does replay the changes, and saves and logs what it mends, whether entries were wrong, missing or left over. That includes a whole ledger of over 64 MiB.
 - Shutdowns. Under every rule, a corrected rule or `last_year`, a date moved past another change, a withdrawal and a late report of a predecessor's year are each made whole or not at all, and kept if they were acknowledged. That's through a simulated SIGTERM, crash, power failure, full disk or failed sync.
 - Writes that race, the log's lines, and the need for a token.
@@ -125,7 +126,7 @@ The proofs are about calls that return, and take the store's tables on trust. Th
 
 **Checked at run time:**
 - Every write is checked for the three conflicts above.
-- Every answer's sources are checked to add up to what the entity carries, and its holders and drops to what it reported, for each year (rules 7 and 8). If they didn't, the request would fail.
+- Every answer's sources are checked to add up to what the entity carries, and its holders and drops to what it reported, for each year. If they didn't, the request would fail.
 - The proofs rest on two checks of the store's answers, which would fail the request: that the entries found on either side of a change or a date are on those sides, and that the list of a write's edits is complete.
 - A year's sum that overflowed would fail the request too, though the limits leave no way to reach that.
 
