@@ -6,9 +6,10 @@ import ./main
 import ./ownership { Percent }
 
 pub const token = "a-token-for-the-tests"
+pub const analysts_setting: Text = "ANALYST_TOKENS=ann:{token}"
 
 pub fn with_server(scene: fn()) {
-  scenarios.run(main.main, settings: ["ANALYST_TOKENS=ann:{token}"], scene)
+  scenarios.run(main.main, settings: [analysts_setting], scene)
 }
 
 pub fn analyst() -> TestClient {
@@ -78,6 +79,11 @@ pub fn add_change(change: Str) -> Text {
   reply = analyst().post("/changes", change)
   expect reply.status() == 201
   reply.text_at("id")
+}
+
+pub fn listed_ids() -> List<Text> {
+  page = analyst().get("/changes?limit=200")
+  List.filled_by(page.int_at("changes.size"), at => page.text_at("changes.{at}.id"))
 }
 
 pub fn experience_of(id: Str, as_of: Str) -> Reply {
