@@ -131,3 +131,21 @@ spec fn is_left_alone(
     and cents(entry.carried, year, measure) == cents_into(entities, ledger, key, year, measure)
     and if entry.inherited is some(years) { cents(years, year, measure) == 0 }
 }
+
+// Rule 12, from the side of a business that ends: its last change leaves it with nothing.
+pub proof fn nothing_stays_with_the_ended(
+  entities: Entities,
+  changes: Changes,
+  ledger: Ledger,
+  key: EntryKey,
+  year: Year,
+  measure: Measure,
+) {
+  require is_built(entities, changes, ledger)
+  claim if ledger.row(key) is some(entry)
+      and changes.row(key.2) is some(change)
+      and change.terms.strands_nothing()
+      and not change.terms.is_successor(key.0) {
+    cents(entry.carried, year, measure) == 0
+  }
+}

@@ -70,6 +70,13 @@ pub spec fn Terms.leaves_alone(self, year: Year) -> Bool {
   self is :partial_sale(sale) and sale.last_year is some(last_year) and year > last_year
 }
 
+// Whether each predecessor either stays in business or gives up every year.
+pub spec fn Terms.strands_nothing(self) -> Bool {
+  every entity: EntityId, year: Year {
+    if @is_predecessor(entity) and not @is_successor(entity) { not @leaves_alone(year) }
+  }
+}
+
 pub fn Terms.predecessors(self) -> Set<EntityId> {
   claim every entity: EntityId { result.has(entity) == @is_predecessor(entity) }
 

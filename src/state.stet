@@ -79,6 +79,16 @@ pub fn State.conflict(self, id: EntityId) -> Conflict? {
   none
 }
 
+// Whether each change that a write recorded or corrected passes the test.
+spec fn every_saved(before: State, after: State, test: fn(ChangeId, Change) -> Bool) -> Bool {
+  every id: ChangeId {
+    if after.changes.row(id) is some(change)
+        and not identical(before.changes.row(id), some(change)) {
+      test(id, change)
+    }
+  }
+}
+
 pub State is saved_state.Stored {
   fn add_to_change(before: State, edit after: State, edit tx: Tx) {
     rebuilds.after_write(before, edit after, edit tx)
@@ -96,6 +106,11 @@ pub State is saved_state.Stored {
     })
 
     tx.guard_rule("a change's entities are registered, and do nothing after they end", changes_fit)
+
+    // These are proved of what every route saves. An older release's changes may break them.
+    if not tx.skips_proof {
+      proved require every_saved(before, after, (_, change) => change.terms.strands_nothing())
+    }
 
     // No write leaves any successor's experience stale. This is proved of every route and never
     // runs, since it would cost as much as the rebuild. `rebuilds.at_startup` makes it true at
