@@ -1,7 +1,7 @@
 # Notes
 
 ## Open questions about the spec
-- **What becomes of the years after `last_year` if the seller keeps no share?** Here the sale is accepted, the seller ends as usual, and those years stay with it: its experience and sources show them, and it's listed as their holder. No later change can pass them on, since it has ended, unless the sale is corrected. The alternatives are to refuse such a sale, to keep the seller in business, or to drop those years as a new start does.
+None.
 
 ## Rules that must always hold
 1. After an acquisition or a merger, the successor inherits exactly the sum of its predecessors' payroll and losses, for each year.
@@ -15,6 +15,7 @@
 9. Sources and holders agree: what one entity's sources show from another is what that other's holders show for it.
 10. A buyer gets nothing from a partial sale for any year after its `last_year`, in experience, sources or holders.
 11. A sale without `last_year`, including one that was saved before there was such a field, divides every year that began before its date.
+12. No sale that's recorded or corrected leaves experience with the business that it ends.
 
 ## Other rules
 - The year in which a transfer falls isn't prorated. A change passes on every calendar year that began before its date, whole. So a partial sale on 1 July shares all of that year, even what the seller earns afterward, unless its `last_year` is earlier. One on 1 January shares none of it, whatever its `last_year`.

@@ -79,7 +79,7 @@ A partial sale divides every year that began before its date, unless it names th
  "shares": {"fern": 70, "gale": 30}, "last_year": 2023}
 ```
 
-Gale gets 30% of the years up to 2023, and Fern keeps all of 2024, whether it reported or inherited it. The later years aren't in any party's `inherited` item for the sale, and don't put it in a `through`. A later change passes them on as usual. A seller that keeps no share still ends, so it's left holding them.
+Gale gets 30% of the years up to 2023, and Fern keeps all of 2024, whether it reported or inherited it. The later years aren't in any party's `inherited` item for the sale, and don't put it in a `through`. A later change passes them on as usual. A sale whose seller keeps no share can't have a `last_year`, whatever the year, since the seller ends and would be left holding them. That gets 400, with `last_year` as the `field`.
 
 `last_year` only narrows a sale, and never adds a year that hadn't begun. It's a whole number from 1900 to 2199, and anything else gets 400, as it does under another rule. Null is the same as leaving it out, and a change is shown with it only if it has one. A correction replaces the whole change, so one that leaves it out removes it. A release from before `last_year` won't start on data that has one.
 

@@ -44,6 +44,7 @@ data ChangeBody is Json { date: Date, terms: Flat<Terms> }
 fn record(caller: SignedIn<Text>, request: Request, body: ChangeBody) -> Response {
   change = Change { date: body.date, terms: body.terms.value }
   database.write(request, caller, (state, tx) => {
+    refusals.check_fields(change)
     id = tx.new_id()
     state.changes.insert(id, change)
     for entity in change.terms.parties() { refusals.check(state, entity) }
@@ -54,6 +55,7 @@ fn record(caller: SignedIn<Text>, request: Request, body: ChangeBody) -> Respons
 fn correct(caller: SignedIn<Text>, request: Request, id: Str, body: ChangeBody) -> Response {
   change = Change { date: body.date, terms: body.terms.value }
   database.write(request, caller, (state, _) => {
+    refusals.check_fields(change)
     if not state.changes.has(id) { fail error.not_found() }
     state.changes.put(id, change)
     for entity in change.terms.parties() { refusals.check(state, entity) }

@@ -3,6 +3,7 @@ import tasks
 import server/scenarios { Reply, anonymous, kill, start }
 import ./experience { Figures }
 import ./lineage { Drop, Item }
+import ./old_release { add_old_change, with_upgraded_server }
 import ./scenes {
   acquisition, add_change, add_entity, analyst, carried, experience_of, merger, new_start,
   partial_sale, report, with_last_year, with_server, years_at,
@@ -344,13 +345,13 @@ fn expect_ivy_has_half(letters: Letters) {
     == "fern [U] 350000/200000, hill [A U] 2000/500 = 352000/200500"
 }
 
-test "a seller that keeps no share ends, and still holds the years after the sale's last" {
-  with_server(() => {
+test "an older release's seller that kept no share still holds the years after the sale's last" {
+  with_upgraded_server(() => {
     add_entity("a", [(2023, "100", "10"), (2024, "60", "6")])
     for id in ["b", "c"] { add_entity(id) }
     var letters = Letters()
     sale = partial_sale("2024-07-01", "a", [("b", 50), ("c", 50)])
-    record(edit letters, "S", with_last_year(sale, "2023"))
+    letters[add_old_change(with_last_year(sale, "2023"))] = "S"
     expect carried("a", end_of_2024) == "2024 60.00 6.00"
     expect carried("b", end_of_2024) == "2023 50.00 5.00"
     expect outline(sources("a", ""), letters) == "a [] 60/6 = 60/6"

@@ -5,6 +5,7 @@ import ./experience { Dollars }
 import ./model { Business, Day, Deal, Model, Recorded, Year, all_figures }
 import ./model_json { body_of, read_answer, read_lineage }
 import ./model_lineage { Lineage, Part, lineages }
+import ./old_release { add_old_change, with_upgraded_server }
 import ./scenes { add_entity, analyst, experience_of, rebuilds_logged, report, with_server }
 
 with scenarios
@@ -48,10 +49,18 @@ fn random_deal(edit rng: Rng) -> Deal {
 fn try_edit(edit model: Model, accepted: Int, make_edit: fn(edit Model)) -> Int {
   var edited = copy model
   make_edit(edit edited)
-  if not edited.changes.all(change => change.deal.is_well_formed()) { return 400 }
   if not edited.is_consistent() { return 409 }
   model = edited
   accepted
+}
+
+// The same for a change, which replaces any that has its id.
+fn try_change(edit model: Model, accepted: Int, change: Recorded) -> Int {
+  if not change.deal.is_well_formed() or change.deal.strands_years() { return 400 }
+  try_edit(edit model, accepted, it => match it.changes.find_where(each => each.id == change.id) {
+    some(at) => it.changes[at] = change
+    none => it.changes.push(change)
+  })
 }
 
 fn report_year(edit model: Model, edit rng: Rng, business: Business, year: Year) {
@@ -73,20 +82,28 @@ fn take_step(edit model: Model, edit rng: Rng) {
       expect analyst().delete("/changes/{change.id}").status() == 204
       _ = model.changes.remove(at)
     }
-    (4 | 5, some(change)) => correct(edit model, at, Recorded { ..change, day })
-    (6 | 7, some(change)) => correct(edit model, at, Recorded { ..change, deal })
-    else => {
-      reply = analyst().post("/changes", body_of(day, deal))
-      id = if reply.status() == 201 { reply.text_at("id") } else { "refused" }
-      expect reply.status()
-        == try_edit(edit model, 201, it => it.changes.push(Recorded { id, day, deal }))
-    }
+    (4 | 5, some(change)) => correct(edit model, Recorded { ..change, day })
+    (6 | 7, some(change)) => correct(edit model, Recorded { ..change, deal })
+    else => record(edit model, day, deal)
   }
 }
 
-fn correct(edit model: Model, at: Int, change: Recorded) {
+// If it's refused, but an older release would have saved it, then one does.
+fn record(edit model: Model, day: Day, deal: Deal) {
+  reply = analyst().post("/changes", body_of(day, deal))
+  id = if reply.status() == 201 { reply.text_at("id") } else { "refused" }
+  change = Recorded { id, day, deal }
+  expect reply.status() == try_change(edit model, 201, change)
+  if reply.status() != 201
+      and deal.is_well_formed()
+      and Model { ..model, changes: model.changes + [change] }.is_consistent() {
+    model.changes.push(Recorded { ..change, id: add_old_change(body_of(day, deal)) })
+  }
+}
+
+fn correct(edit model: Model, change: Recorded) {
   reply = analyst().put("/changes/{change.id}", body_of(change.day, change.deal))
-  expect reply.status() == try_edit(edit model, 200, it => it.changes[at] = change)
+  expect reply.status() == try_change(edit model, 200, change)
 }
 
 fn expect_same_experience(model: Model, as_of: Day) {
@@ -97,7 +114,7 @@ fn expect_same_experience(model: Model, as_of: Day) {
 
 test "the server agrees with the model after each edit, and after a restart" (seed: u64) {
   set_time_limit(5m)
-  with_server(() => {
+  with_upgraded_server(() => {
     var model = Model {}, rng = random.new(seed)
     for business in Business.all {
       add_entity(business.name)
@@ -162,7 +179,7 @@ fn expect_same_lineages(model: Model, as_of: Day, first_year: Year, last_year: Y
 
 test "sources and holders agree with the model after each edit, and add up" (seed: u64) {
   set_time_limit(5m)
-  with_server(() => {
+  with_upgraded_server(() => {
     var model = Model {}, rng = random.new(seed)
     for business in Business.all {
       add_entity(business.name)

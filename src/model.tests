@@ -49,6 +49,11 @@ pub fn Deal.is_well_formed(self) -> Bool {
   Set.of(named).size == named.size
 }
 
+// Whether it's a sale that has a last year, though its seller keeps no share.
+pub fn Deal.strands_years(self) -> Bool {
+  self is :partial_sale(seller, _, some(_)) and not @sides().1.has(seller)
+}
+
 // A last year only narrows a sale.
 pub fn Recorded.leaves_alone(self, year: Year) -> Bool {
   if @deal is :partial_sale(_, _, some(last_year)) and year > last_year { return true }

@@ -34,7 +34,7 @@ pub data Merger { predecessors: Predecessors, successor: EntityId }
 pub type Predecessors = Set<EntityId> where it.size >= 2, "must name at least two entities"
 
 // A seller that stays in business is one of its own successors, with the share that it keeps. Any
-// years after `last_year` stay with the seller, even if it ends.
+// years after `last_year` stay with the seller.
 pub data PartialSale { predecessor: EntityId, shares: Shares, last_year: Year? = none }
 
 pub type Percent = Decimal(2)

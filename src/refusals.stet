@@ -1,9 +1,22 @@
-// Refuses a write that would make the records contradict each other, and says where.
+// Refuses a write that would make the records wrong, and says where.
 import error
 import json
 import server/http { Request, Response }
-import ./ownership { EntityId }
+import ./ownership { Change, EntityId }
 import ./state { State }
+
+// Fails with 400 for a change that older releases accepted. Their data still has to open, so the
+// types can't refuse it. Call this inside the write, which a repeat of one of their requests skips.
+pub fn check_fields(change: Change) {
+  if change.terms is :partial_sale(sale)
+      and sale.last_year is not none
+      and not sale.shares.has(sale.predecessor) {
+    fail error.with_field(
+      error.bad_request("a sale whose seller keeps no share can't have a last_year"),
+      "last_year",
+    )
+  }
+}
 
 // Call this after an edit. It fails with 409, which discards the edit, if the entity's records
 // are now in conflict.
