@@ -6,7 +6,8 @@ import ./main
 import ./ownership { Percent }
 
 pub const token = "a-token-for-the-tests"
-pub const analysts_setting: Text = "ANALYST_TOKENS=ann:{token}"
+const other_token = "another-token-for-the-tests"
+pub const analysts_setting: Text = "ANALYST_TOKENS=ann:{token},bo:{other_token}"
 
 pub fn with_server(scene: fn()) {
   scenarios.run(main.main, settings: [analysts_setting], scene)
@@ -14,6 +15,10 @@ pub fn with_server(scene: fn()) {
 
 pub fn analyst() -> TestClient {
   as_user("ann").with_header("authorization", "Bearer {token}")
+}
+
+pub fn colleague() -> TestClient {
+  as_user("bo").with_header("authorization", "Bearer {other_token}")
 }
 
 // Registers an entity with these years, each with its payroll and losses.

@@ -1,7 +1,10 @@
 // Changes that an older release saved, and that would be refused today.
 import server/scenarios { kill, start }
 import ./old_release { add_old_change, with_upgraded_server }
-import ./scenes { add_entity, analyst, carried, listed_ids, partial_sale, report, with_last_year }
+import ./scenes {
+  acquisition, add_change, add_entity, analyst, carried, listed_ids, partial_sale, report,
+  with_last_year,
+}
 
 with scenarios
 
@@ -40,5 +43,22 @@ test "they stay in effect until they're corrected or withdrawn" {
     expect analyst().delete("/changes/{ids[2]}").status() == 204
     expect carried("ivy", end_of_2024) == "2023 175000.00 35000.00, 2024 350000.00 200000.00"
     expect carried("fern", end_of_2024) == ""
+  })
+}
+
+test "they cause no refusal but that of their own duplicates" {
+  with_upgraded_server(() => {
+    ids = save_four_sales()
+    repeat = sale_to_gale("2024-07-01")
+    expect analyst().post("/changes", repeat).text_at("change") == ids[1]
+    expect analyst().put("/changes/{ids[1]}", repeat).text_at("change") == ids[2]
+
+    // Each of these has some of them replayed.
+    add_entity("hill", [(2023, "1000", "0")])
+    id = add_change(acquisition("2024-01-10", "hill", "fern"))
+    _ = add_change(partial_sale("2024-07-01", "fern", [("fern", 70), ("ivy", 30)]))
+    expect analyst().put("/entities/fern", `{"name":"Fern"}`).status() == 200
+    expect analyst().delete("/changes/{id}").status() == 204
+    expect analyst().put("/changes/{ids[1]}", sale_to_gale("2024-06-30")).status() == 200
   })
 }
