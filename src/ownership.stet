@@ -77,6 +77,15 @@ pub spec fn Terms.strands_nothing(self) -> Bool {
   }
 }
 
+// Whether both are sales by one seller on one day, and give everyone the same share.
+pub spec fn Change.repeats(self, other: Change) -> Bool {
+  @date == other.date
+    and @terms is :partial_sale(sale)
+    and other.terms is :partial_sale(other_sale)
+    and sale.predecessor == other_sale.predecessor
+    and every entity: EntityId { sale.shares.get(entity) == other_sale.shares.get(entity) }
+}
+
 pub fn Terms.predecessors(self) -> Set<EntityId> {
   claim every entity: EntityId { result.has(entity) == @is_predecessor(entity) }
 

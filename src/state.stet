@@ -2,7 +2,7 @@
 import time { Date }
 import server/saved_state { Tx }
 import server/store
-import ./built { is_built }
+import ./built { Changes, is_built }
 import ./experience { Experience, Year }
 import ./ownership { Change, EntityId, began_before }
 import ./rebuilds
@@ -79,6 +79,13 @@ pub fn State.conflict(self, id: EntityId) -> Conflict? {
   none
 }
 
+// Whether no other stored change is the same sale.
+pub spec fn repeats_none(changes: Changes, id: ChangeId, change: Change) -> Bool {
+  every other: ChangeId {
+    if other != id and changes.row(other) is some(stored) { not change.repeats(stored) }
+  }
+}
+
 // Whether each change that a write recorded or corrected passes the test.
 spec fn every_saved(before: State, after: State, test: fn(ChangeId, Change) -> Bool) -> Bool {
   every id: ChangeId {
@@ -110,6 +117,7 @@ pub State is saved_state.Stored {
     // These are proved of what every route saves. An older release's changes may break them.
     if not tx.skips_proof {
       proved require every_saved(before, after, (_, change) => change.terms.strands_nothing())
+      proved require every_saved(before, after, (id, change) => repeats_none(changes, id, change))
     }
 
     // No write leaves any successor's experience stale. This is proved of every route and never
