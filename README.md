@@ -88,6 +88,7 @@ A predecessor ends on the change's date, unless it keeps a share. A write that w
 - `unknown_entity`: it isn't registered.
 - `change_after_end`: it would take part in a change after it ends, as by being sold twice.
 - `year_after_end`: it would have figures for a year that begins on or after the day that it ends.
+- `duplicate_change`: it's the seller in another stored partial sale with the same date and shares, whose id is given as `change`. It doesn't matter how the shares are ordered or written, or what either's `last_year` is. This is checked last. **A repeat with another date or other shares isn't caught,** and is charged twice.
 
 Every write rebuilds the successors that it affects, in the same transaction, and then logs each entity that it rebuilt, as in `info: rebuilt entity=bolt cause=corrected change=…`. Those lines can be lost, in a crash just after the save or if whatever reads the log falls behind.
 

@@ -47,7 +47,7 @@ fn record(caller: SignedIn<Text>, request: Request, body: ChangeBody) -> Respons
     refusals.check_fields(change)
     id = tx.new_id()
     state.changes.insert(id, change)
-    for entity in change.terms.parties() { refusals.check(state, entity) }
+    refusals.check_change(state, id, change)
     http.json_of(201, view(id, change))
   })
 }
@@ -58,7 +58,7 @@ fn correct(caller: SignedIn<Text>, request: Request, id: Str, body: ChangeBody) 
     refusals.check_fields(change)
     if not state.changes.has(id) { fail error.not_found() }
     state.changes.put(id, change)
-    for entity in change.terms.parties() { refusals.check(state, entity) }
+    refusals.check_change(state, id, change)
     http.json_of(200, view(id, change))
   })
 }

@@ -26,13 +26,25 @@ fn random_shares(edit rng: Rng, owners: [Business]) -> List<(Business, Int)> {
   shares
 }
 
+fn random_last_year(edit rng: Rng) -> Int? {
+  if rng.below(2) == 0 { none } else { some(2019 + rng.below(5)) }
+}
+
+// The same deal as another analyst might enter it.
+fn reworded(edit rng: Rng, deal: Deal) -> Deal {
+  :partial_sale(seller, shares, _) = deal else return deal
+  var shuffled = copy shares
+  rng.shuffle(edit shuffled)
+  :partial_sale(seller, shuffled, random_last_year(edit rng))
+}
+
 // Many of these leave the seller in business, since a run soon has nobody left to trade otherwise.
 fn random_deal(edit rng: Rng) -> Deal {
   var names = copy Business.all
   rng.shuffle(edit names)
   if rng.below(8) == 0 { names[1] = names[pick(edit rng, [0, 2])] }
   count = 2 + rng.below(4)
-  last_year = if rng.below(2) == 0 { none } else { some(2019 + rng.below(5)) }
+  last_year = random_last_year(edit rng)
   match rng.below(8) {
     0 => :acquisition(names[0], names[1])
     1 | 2 => :merger(copy names[1..1 + count], names[0])
@@ -57,6 +69,7 @@ fn try_edit(edit model: Model, accepted: Int, make_edit: fn(edit Model)) -> Int 
 // The same for a change, which replaces any that has its id.
 fn try_change(edit model: Model, accepted: Int, change: Recorded) -> Int {
   if not change.deal.is_well_formed() or change.deal.strands_years() { return 400 }
+  if model.changes.any(other => change.repeats(other)) { return 409 }
   try_edit(edit model, accepted, it => match it.changes.find_where(each => each.id == change.id) {
     some(at) => it.changes[at] = change
     none => it.changes.push(change)
@@ -74,7 +87,7 @@ fn take_step(edit model: Model, edit rng: Rng) {
   (day, deal) = (pick(edit rng, Day.all), random_deal(edit rng))
   (business, year) = (pick(edit rng, Business.all), 2020 + rng.below(3))
   at = rng.below(max(model.changes.size, 1))
-  match (rng.below(12), model.changes.get(at)) {
+  match (rng.below(14), model.changes.get(at)) {
     (0 | 1, _) => report_year(edit model, edit rng, business, year)
     (2, _) => expect analyst().delete("/entities/{business.name}/years/{year}").status()
       == if model.own.swap_remove((business, year)) is none { 404 } else { 204 }
@@ -84,6 +97,11 @@ fn take_step(edit model: Model, edit rng: Rng) {
     }
     (4 | 5, some(change)) => correct(edit model, Recorded { ..change, day })
     (6 | 7, some(change)) => correct(edit model, Recorded { ..change, deal })
+    (8, some(change)) => record(edit model, change.day, reworded(edit rng, change.deal))
+    (9, some(change)) => {
+      other = pick(edit rng, model.changes)
+      correct(edit model, Recorded { ..other, id: change.id, deal: reworded(edit rng, other.deal) })
+    }
     else => record(edit model, day, deal)
   }
 }
@@ -121,7 +139,7 @@ test "the server agrees with the model after each edit, and after a restart" (se
       report_year(edit model, edit rng, business, 2020)
     }
 
-    for _ in 0..40 {
+    for _ in 0..48 {
       take_step(edit model, edit rng)
       expect_same_experience(model, :early_2023)
     }
@@ -186,7 +204,7 @@ test "sources and holders agree with the model after each edit, and add up" (see
       for year in [2020, 2020 + rng.below(3)] { report_year(edit model, edit rng, business, year) }
     }
 
-    for _ in 0..40 {
+    for _ in 0..48 {
       before = copy model
       take_step(edit model, edit rng)
       if model != before { expect_same_lineages(model, :early_2023, 2020, 2022) }

@@ -54,6 +54,15 @@ pub fn Deal.strands_years(self) -> Bool {
   self is :partial_sale(seller, _, some(_)) and not @sides().1.has(seller)
 }
 
+// Whether it's a sale with the same day, seller and shares as another change.
+pub fn Recorded.repeats(self, other: Recorded) -> Bool {
+  :partial_sale(seller, shares, _) = @deal else return false
+  :partial_sale(other_seller, other_shares, _) = other.deal else return false
+  @id != other.id
+    and (@day, seller, shares.size) == (other.day, other_seller, other_shares.size)
+    and shares.all(share => other_shares.has(share))
+}
+
 // A last year only narrows a sale.
 pub fn Recorded.leaves_alone(self, year: Year) -> Bool {
   if @deal is :partial_sale(_, _, some(last_year)) and year > last_year { return true }

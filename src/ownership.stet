@@ -3,6 +3,7 @@ part transfer, proofs/ownership
 
 import json { Json }
 import maps
+import siphash
 import time { Date }
 import ./experience { Experience, Measure, Year, cents, is_share }
 
@@ -148,6 +149,37 @@ pub fn Change.applies_to(self, year: Year) -> Bool {
   claim result == (began_before(year, @date) and not @terms.leaves_alone(year))
 
   began_before(year, @date) and year <= (@terms.last_year() else year)
+}
+
+pub fn Change.is_same_sale(self, other: Change) -> Bool {
+  claim result == @repeats(other)
+
+  @date == other.date
+    and @terms is :partial_sale(sale)
+    and other.terms is :partial_sale(other_sale)
+    and sale.predecessor == other_sale.predecessor
+    and sale.shares == other_sale.shares
+}
+
+// A sale's seller and date, and a hash of its shares, which may be too many for an index's key.
+pub type SaleKey = (EntityId, Date, Int)
+
+// A sale has the same key as any that repeats it, and seldom the same as another.
+pub fn Change.sale_key(self) -> SaleKey? {
+  claim never panics
+  claim terminates
+
+  :partial_sale(sale) = @terms else return none
+  (sale.predecessor, @date, sale.shares.entry_list().sum(entry => hash_of_share(entry)))
+}
+
+// It has 30 bits, so that a sale's can be added up.
+fn hash_of_share(entry: MapEntry<EntityId, Share>) -> Int {
+  claim never panics
+  claim terminates
+  claim 0 <= result < 1 << 30
+
+  Int(siphash.siphash13([0; 16], u64(entry.value.units), entry.key) >> 34)
 }
 
 // A change takes effect as its day starts, so one on 1 January leaves that year alone.

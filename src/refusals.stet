@@ -3,7 +3,7 @@ import error
 import json
 import server/http { Request, Response }
 import ./ownership { Change, EntityId }
-import ./state { State }
+import ./state { ChangeId, State, repeats_none }
 
 // Fails with 400 for a change that older releases accepted. Their data still has to open, so the
 // types can't refuse it. Call this inside the write, which a repeat of one of their requests skips.
@@ -14,6 +14,22 @@ pub fn check_fields(change: Change) {
     fail error.with_field(
       error.bad_request("a sale whose seller keeps no share can't have a last_year"),
       "last_year",
+    )
+  }
+}
+
+// Call this after a change is recorded or corrected. It fails with 409 as `check` does for any of
+// its parties, or else if it repeats another sale.
+pub fn check_change(state: State, id: ChangeId, change: Change) {
+  claim if succeeds { repeats_none(state.changes, id, change) }
+
+  for entity in change.terms.parties() { check(state, entity) }
+  if state.repeated_by(id, change) is some(other) {
+    :partial_sale(sale) = change.terms else panic("only a sale repeats another")
+    fail error.with_sentence(
+      error.conflict(code: "duplicate_change"),
+      "this entity already has a sale with the same date and shares",
+      [("entity", sale.predecessor), ("change", other)],
     )
   }
 }
@@ -41,7 +57,7 @@ pub fn check(state: State, entity: EntityId) {
   }
 }
 
-// Makes the response for any failure. It's the library's usual one, plus the values from `check`.
+// Makes the response for any failure. It's the library's usual one, plus the values from a 409.
 pub fn respond(request: Request, failure: error.Error) -> Response {
   (message, values) = failure.sentence() else return http.coded_errors(request, failure)
   var body = json.object().put("error", failure.client_code()).put("message", message)

@@ -4,7 +4,7 @@ import server/saved_state { Tx }
 import server/store
 import ./built { Changes, is_built }
 import ./experience { Experience, Year }
-import ./ownership { Change, EntityId, began_before }
+import ./ownership { Change, EntityId, SaleKey, began_before }
 import ./rebuilds
 
 pub type Name = Text
@@ -22,13 +22,18 @@ pub data ChangeIndexes {
   // The same order, for each entity that takes part.
   party: store.Index<(EntityId, Date, ChangeId)>,
   ended: store.Index<EntityId>,
+  // This isn't unique, since an older release may have saved a sale twice.
+  sale: store.Index<SaleKey>,
 }
 
 pub ChangeIndexes is store.Indexes<ChangeId, Change> {
   fn add_keys(edit self, id: ChangeId, change: Change) {
+    claim if change.sale_key() is some(key) { @sale.has(key) }
+
     @order.add((change.date, id))
     for entity in change.terms.parties() { @party.add((entity, change.date, id)) }
     for entity in change.terms.ended() { @ended.add(entity) }
+    if change.sale_key() is some(key) { @sale.add(key) }
   }
 }
 
@@ -58,6 +63,25 @@ pub fn State.date_of(self, id: ChangeId) -> Date {
 // The date on which an entity ends, which may be in the future.
 pub fn State.end_of(self, id: EntityId) -> Date? {
   @date_of(try @changes.all_with_key(it => it.ended, id).keys().first())
+}
+
+// The first stored sale that this change repeats, other than the one with its own id.
+pub fn State.repeated_by(self, id: ChangeId, change: Change) -> ChangeId? {
+  claim (result is none) == repeats_none(@changes, id, change)
+  claim if result is some(other) {
+    other != id and @changes.row(other) is some(stored) and change.repeats(stored)
+  }
+
+  prove every other: ChangeId {
+    if @changes.row(other) is some(stored) and change.repeats(stored) {
+      change.sale_key() is not none and change.sale_key() == stored.sale_key()
+    }
+  } by {
+    if @changes.row(other) is some(stored) { ownership.repeats_share_a_key(change, stored) }
+  }
+
+  alike = @changes.all_with_key(it => it.sale, try change.sale_key()).to_list()
+  alike.first_where(((other, stored)) => other != id and change.is_same_sale(stored))?.0
 }
 
 // A way in which the records about one entity contradict each other.

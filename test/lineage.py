@@ -6,6 +6,7 @@ import os
 import subprocess
 import threading
 from concurrent.futures import ThreadPoolExecutor
+from datetime import date, timedelta
 from decimal import Decimal
 
 TOKEN = "a-token-for-this-script"
@@ -132,13 +133,13 @@ def split_the_buyer_too(parts):
 
 def sell_slices_over_and_over():
     """This needs little memory, but its 800 million draws take too long."""
-    later = "2026-01-01"
+    days = [str(date(2026, 1, 1) + timedelta(n)) for n in range(200)]
     investors = [f"investor-{n}" for n in range(100)]
     add_entities(investors, years=())
     shares = {"partner": 99, **{investor: 0.01 for investor in investors}}
-    for _ in range(200):
-        record("partial_sale", later, predecessor="partner", shares=shares)
-    check_refused("partner", "sources", later)
+    for day in days:
+        record("partial_sale", day, predecessor="partner", shares=shares)
+    check_refused("partner", "sources", days[-1])
 
 
 settings = dict(os.environ, ANALYST_TOKENS=f"ann:{TOKEN}")
