@@ -1,0 +1,105 @@
+// Two analysts who correct the same change, each from the copy that they last read.
+import tasks
+import server/scenarios { TestClient, kill, start }
+import ./ownership { Percent }
+import ./scenes {
+  add_change, add_entity, analyst, carried, colleague, partial_sale, with_last_year, with_server,
+}
+
+with scenarios
+
+const end_of_2024 = "2024-12-31"
+
+fn sale_to_gale(share: Int, last_year: Str) -> Text {
+  shares: List<(Text, Percent)> = [("fern", Percent(100 - share)), ("gale", Percent(share))]
+  with_last_year(partial_sale("2024-07-01", "fern", shares), last_year)
+}
+
+// Returns the path of a sale of 30%, up to 2023.
+fn set_up() -> Text {
+  add_entity("fern", [(2023, "500000", "90000"), (2024, "700000", "400000")])
+  for id in ["gale", "ivy"] { add_entity(id) }
+  "/changes/{add_change(sale_to_gale(30, "2023"))}"
+}
+
+fn etag_at(path: Str) -> Text { analyst().get(path).header("etag") }
+
+fn if_match(client: TestClient, etag: Str) -> TestClient { client.with_header("if-match", etag) }
+
+test "a correction or withdrawal from an old copy is refused" {
+  with_server(() => {
+    path = set_up()
+    etag = etag_at(path)
+    expect colleague().get(path).header("etag") == etag
+    expect analyst().put("/entities/gale", `{"name":"Gale"}`).status() == 200
+    kill()
+    start([])
+    expect etag_at(path) == etag
+
+    first = if_match(analyst(), etag).put(path, sale_to_gale(30, "2022"))
+    expect first.status() == 200 and first.header("etag") != etag
+    expect if_match(colleague(), etag).put(path, sale_to_gale(40, "2023")).status() == 412
+    expect if_match(colleague(), etag).delete(path).status() == 412
+    expect carried("gale", end_of_2024) == ""
+
+    expect if_match(colleague(), etag_at(path)).put(path, sale_to_gale(40, "2023")).status() == 200
+    expect carried("gale", end_of_2024) == "2023 200000.00 36000.00"
+    expect analyst().delete(path).status() == 204
+  })
+}
+
+test "of two corrections that are sent at once with one ETag, just one is made" {
+  with_server(() => {
+    path = set_up()
+    etag = etag_at(path)
+    statuses = simulate(only: [], () => tasks.map_index(2, i => {
+      client = if_match([analyst(), colleague()][i], etag)
+      client.put(path, sale_to_gale(40 + 10 * i, "2023")).status()
+    }))
+
+    expect statuses.sorted() == [200, 412]
+    expect carried("gale", end_of_2024)
+      == if statuses[0] == 200 { "2023 200000.00 36000.00" } else { "2023 250000.00 45000.00" }
+  })
+}
+
+test "a repeated idempotency key gets its first reply and ETag, though its If-Match is now old" {
+  with_server(() => {
+    path = set_up()
+    client = if_match(analyst(), etag_at(path)).with_header("idempotency-key", "correction")
+    for _ in 0..2 {
+      reply = client.put(path, sale_to_gale(40, "2023"))
+      expect reply.status() == 200 and reply.header("etag") == etag_at(path)
+    }
+  })
+}
+
+test "If-Match may be a list or a star, and is checked after 400 and 404 but before 409" {
+  with_server(() => {
+    path = set_up()
+    (etag, sale) = (etag_at(path), sale_to_gale(30, "2023"))
+    for header in ["*", "\"other\", {etag}"] {
+      expect if_match(analyst(), header).put(path, sale).status() == 200
+    }
+
+    for header in ["", "W/{etag}", etag.replace("\"", "")] {
+      expect if_match(analyst(), header).put(path, sale).status() == 412
+    }
+
+    stale = if_match(analyst(), "\"other\"")
+    expect stale.put(path, sale.replace(`"fern":`, `"ivy":`)).status() == 400
+    expect stale.put("/changes/none", sale).status() == 404
+    expect stale.delete("/changes/none").status() == 404
+    expect stale.put(path, sale.replace("gale", "unknown")).status() == 412
+  })
+}
+
+test "without If-Match the later write wins, whatever other conditions it has" {
+  with_server(() => {
+    path = set_up()
+    client = analyst().with_header("if-none-match", "*")
+    expect client.put(path, sale_to_gale(40, "2023")).status() == 200
+    expect client.get(path).status() == 200
+    expect client.delete(path).status() == 204
+  })
+}
