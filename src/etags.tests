@@ -1,9 +1,11 @@
 // Two analysts who correct the same change, each from the copy that they last read.
+import random
 import tasks
-import server/scenarios { TestClient, kill, start }
+import server/scenarios { Reply, TestClient, kill, start }
 import ./ownership { Percent }
 import ./scenes {
-  add_change, add_entity, analyst, carried, colleague, partial_sale, with_last_year, with_server,
+  acquisition, add_change, add_entity, analyst, carried, colleague, merger, new_start, partial_sale,
+  report, with_last_year, with_server,
 }
 
 with scenarios
@@ -101,5 +103,80 @@ test "without If-Match the later write wins, whatever other conditions it has" {
     expect client.put(path, sale_to_gale(40, "2023")).status() == 200
     expect client.get(path).status() == 200
     expect client.delete(path).status() == 204
+  })
+}
+
+// For each part of a change, two of these differ in that alone.
+fn versions() -> List<Text> {
+  [
+    sale_to_gale(30, "null"),
+    sale_to_gale(30, "2022"),
+    sale_to_gale(30, "2023"),
+    sale_to_gale(31, "null"),
+    partial_sale("2024-07-02", "fern", [("fern", 70), ("gale", 30)]),
+    partial_sale("2024-07-01", "fern", [("gale", 30), ("fern", 70)]),
+    partial_sale("2024-07-01", "fern", [("fern", 70), ("ivy", 30)]),
+    partial_sale("2024-07-01", "gale", [("fern", 70), ("gale", 30)]),
+    acquisition("2024-07-01", "fern", "gale"),
+    acquisition("2024-07-01", "fern", "ivy"),
+    acquisition("2024-07-01", "gale", "ivy"),
+    new_start("2024-07-01", "fern", "gale"),
+    merger("2024-07-01", ["gale", "fern"], "ivy"),
+    merger("2024-07-01", ["gale", "hill"], "ivy"),
+  ]
+}
+
+data Seen { body: Text, etag: Text }
+
+// Checks that it has the same ETag as every earlier reply with the same body, and as no other.
+fn see(edit history: List<Seen>, reply: Reply) -> Seen {
+  seen = Seen { body: reply.body, etag: reply.header("etag") }
+  expect history.all(earlier => (earlier.body == seen.body) == (earlier.etag == seen.etag))
+  history.push(seen)
+  seen
+}
+
+// It has the server replay the change, but doesn't alter it.
+fn write_elsewhere(edit rng: random.Rng) {
+  expect report("fern", 2023, "{rng.below(1000)}", "0").status() == 200
+  id = add_change(partial_sale("2024-01-01", "hill", [("hill", 50), ("fern", 50)]))
+  expect analyst().delete("/changes/{id}").status() == 204
+}
+
+test "a write with If-Match is made just when the change is as its analyst last saw it" (
+  seed: u64,
+) {
+  set_time_limit(5m)
+  with_server(() => {
+    for id in ["fern", "gale", "hill", "ivy"] { add_entity(id) }
+    (clients, changes) = ([analyst(), colleague()], versions())
+    recorded = analyst().post("/changes", changes[0])
+    path = "/changes/{recorded.text_at("id")}"
+    var rng = random.new(seed), history = List<Seen>()
+    var stored = see(edit history, recorded)
+    var copies = List.filled(2, stored)
+    for _ in 0..30 {
+      (who, change) = (rng.below(2), changes[rng.below(changes.size)])
+      (client, is_current) = (if_match(clients[who], copies[who].etag), copies[who] == stored)
+      match rng.below(10) {
+        0 => start([])
+        1 => write_elsewhere(edit rng)
+        2 => stored = see(edit history, clients[who].put(path, change))
+        3 | 4 => copies[who] = see(edit history, clients[who].get(path))
+        5 if not is_current => expect client.delete(path).status() == 412
+        else => {
+          reply = client.put(path, change)
+          expect reply.status() == if is_current { 200 } else { 412 }
+          if is_current {
+            stored = see(edit history, reply)
+            copies[who] = stored
+          }
+        }
+      }
+
+      expect see(edit history, analyst().get(path)) == stored
+    }
+
+    expect if_match(analyst(), stored.etag).delete(path).status() == 204
   })
 }
