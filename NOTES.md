@@ -17,6 +17,7 @@ None.
 11. A sale without `last_year`, including one that was saved before there was such a field, divides every year that began before its date.
 12. No sale that's recorded or corrected leaves experience with the business that it ends.
 13. No sale that's recorded or corrected has the same date, seller and shares as another stored one.
+14. A refused write changes nothing, and of two corrections that are sent at once with the same `ETag`, at most one alters the change.
 
 ## Other rules
 - The year in which a transfer falls isn't prorated. A change passes on every calendar year that began before its date, whole. So a partial sale on 1 July shares all of that year, even what the seller earns afterward, unless its `last_year` is earlier. One on 1 January shares none of it, whatever its `last_year`.
@@ -39,5 +40,6 @@ None.
 - If a sale repeats several that an older release saved, `duplicate_change` names the one that was recorded first.
 - Experience, sources and holders refuse an unknown or empty parameter with 400. Other routes ignore one. A list starts from its first page if `from` isn't one of its cursors.
 - A change's `inherited` item stays in the successor's answer after it has passed that experience on. Only `carried` goes down.
-- Of two corrections to one change, the one that's saved later wins.
+- An `ETag` depends only on the change as it's shown, including its id and the order of its shares. So an old one matches again if the change is corrected back to what it was.
+- A write with `If-Match` gets any 400 or 404 before 412, and any 409 after it. So one for a change that a colleague has withdrawn gets 404.
 - An entity can be renamed, but never removed.

@@ -63,6 +63,8 @@ Sources and holders take `as_of` too, and a rating period from `first_year` to `
 
 A list takes `limit` (50, and at most 200) and `from`, which is the `next` of the page before. A write that repeats an `idempotency-key` header within a day is done only once.
 
+When one change is read, recorded or corrected, the reply has an `ETag` header. It differs when the change does, and no restart or other write alters it. Send it back as `If-Match` with a correction or a withdrawal. If the change has been altered meanwhile, that gets 412 `precondition_failed` and does nothing, so read it again. Without `If-Match`, the later write wins.
+
 A change has a `date`, a `rule` and that rule's fields:
 
 | `rule` | Fields | What's inherited |

@@ -1,14 +1,16 @@
 // The routes for ownership changes.
+import codec
 import error
 import format { Flat }
 import json { Json }
+import sha256
 import time { Date }
 import server/http { Request, Response, SignedIn }
 import server/verbs { Verbs }
 import ./ownership { Change, Terms }
 import ./paging { PageQuery }
 import ./refusals
-import ./state { database }
+import ./state { database, State }
 
 pub fn add_routes(edit router: http.Router<Text>) {
   router.read("GET /changes", list)
@@ -24,6 +26,25 @@ fn view(id: Str, change: Change) -> ChangeView {
   ChangeView { id, date: change.date, terms: Flat(change.terms) }
 }
 
+// An ETag is a hash of the change as it's shown, so nothing is saved for it.
+fn version(id: Str, change: Change) -> http.Version {
+  http.Version { tag: codec.hex(sha256.sha256(json.encode(view(id, change)))) }
+}
+
+fn reply(status: http.Success, id: Str, change: Change) -> Response {
+  http.json_of(status, view(id, change)).header("etag", version(id, change).etag())
+}
+
+// Fails with 404 if there's no such change, or with 412 if it isn't the version that the request
+// asks for. Call this inside the write, so that no other can come between them.
+fn check_version(state: State, request: Request, id: Str) {
+  stored = error.found(state.changes.get(id))
+  if request.header("if-match") is not none
+      and request.check_preconditions(version(id, stored)) is :precondition_failed {
+    fail error.new(412, "this change is no longer as it was read", code: "precondition_failed")
+  }
+}
+
 data ChangePage { changes: List<ChangeView>, next: Text? }
 ChangePage is Json { writes_null = true }
 
@@ -35,8 +56,8 @@ fn list(_: SignedIn<Text>, request: Request, query: PageQuery) -> ChangePage {
   })
 }
 
-fn show(_: SignedIn<Text>, request: Request, id: Str) -> ChangeView {
-  view(id, error.found(database.read(request, state => state.changes.get(id))))
+fn show(_: SignedIn<Text>, request: Request, id: Str) -> Response {
+  reply(200, id, error.found(database.read(request, state => state.changes.get(id))))
 }
 
 data ChangeBody is Json { date: Date, terms: Flat<Terms> }
@@ -48,7 +69,7 @@ fn record(caller: SignedIn<Text>, request: Request, body: ChangeBody) -> Respons
     id = tx.new_id()
     state.changes.insert(id, change)
     refusals.check_change(state, id, change)
-    http.json_of(201, view(id, change))
+    reply(201, id, change)
   })
 }
 
@@ -56,17 +77,17 @@ fn correct(caller: SignedIn<Text>, request: Request, id: Str, body: ChangeBody) 
   change = Change { date: body.date, terms: body.terms.value }
   database.write(request, caller, (state, _) => {
     refusals.check_fields(change)
-    if not state.changes.has(id) { fail error.not_found() }
+    check_version(state, request, id)
     state.changes.put(id, change)
     refusals.check_change(state, id, change)
-    http.json_of(200, view(id, change))
+    reply(200, id, change)
   })
 }
 
 // Corrects a change that should never have been recorded. Removing one can't cause a conflict.
 fn withdraw(caller: SignedIn<Text>, request: Request, id: Str) -> Response {
   database.write(request, caller, (state, _) => {
-    if not state.changes.has(id) { fail error.not_found() }
+    check_version(state, request, id)
     state.changes.remove(id)
     http.empty(204)
   })

@@ -84,7 +84,7 @@ test "If-Match may be a list or a star, and is checked after 400 and 404 but bef
       expect if_match(analyst(), header).put(path, sale).status() == 200
     }
 
-    for header in ["", "W/{etag}", etag.replace("\"", "")] {
+    for header in [" ", ",", "\"\"", "W/{etag}", etag.replace("\"", "")] {
       expect if_match(analyst(), header).put(path, sale).status() == 412
     }
 
