@@ -1,8 +1,8 @@
 import tasks
 import server/scenarios { Reply }
 import ./scenes {
-  add_change, add_entity, analyst, carried, colleague, listed_ids, partial_sale, with_last_year,
-  with_server,
+  acquisition, add_change, add_entity, analyst, carried, colleague, experience_of, listed_ids,
+  merger, new_start, partial_sale, with_last_year, with_server,
 }
 
 with scenarios
@@ -125,5 +125,30 @@ test "when two analysts enter the same sale at once, it's charged once" {
 
     expect statuses.sorted() == [201, 409]
     expect carried("gale", end_of_2024) == "2023 150000.00 27000.00"
+  })
+}
+
+test "under every rule, a change's date is from 1900 to 2199" {
+  with_server(() => {
+    add_businesses()
+    id = add_change(sale_to_gale("2024-07-01"))
+    for date in ["0224-07-01", "1899-12-31", "2200-01-01"] {
+      for change in [
+        sale_to_gale(date),
+        acquisition(date, "ivy", "gale"),
+        merger(date, ["ivy", "unknown"], "gale"),
+        new_start(date, "ivy", "gale"),
+      ] {
+        expect invalid_field(analyst().post("/changes", change)) == "date"
+        expect invalid_field(analyst().put("/changes/{id}", change)) == "date"
+      }
+
+      expect experience_of("gale", date).status() == 200
+    }
+
+    expect listed_ids() == [id] and carried("gale", end_of_2024) == "2023 150000.00 27000.00"
+    for date in ["1900-01-01", "2199-12-31"] {
+      expect analyst().delete("/changes/{add_change(sale_to_gale(date))}").status() == 204
+    }
   })
 }

@@ -62,3 +62,19 @@ test "they cause no refusal but that of their own duplicates" {
     expect analyst().put("/changes/{ids[1]}", sale_to_gale("2024-06-30")).status() == 200
   })
 }
+
+test "a correction has to make one acceptable, and can't leave it as it is" {
+  with_upgraded_server(() => {
+    ids = save_four_sales()
+    for (at, sale, status) in [
+      (0, sale_to_gale("0224-07-01"), 400),
+      (2, with_last_year(sale_to_gale("2024-07-01"), "2023"), 409),
+      (3, with_last_year(sale_of_all(), "2023"), 400),
+      (0, sale_to_gale("2024-01-01"), 200),
+    ] {
+      path = "/changes/{ids[at]}"
+      client = analyst().with_header("if-match", analyst().get(path).header("etag"))
+      expect client.put(path, sale).status() == status
+    }
+  })
+}
