@@ -103,6 +103,10 @@ pub fn State.conflict(self, id: EntityId) -> Conflict? {
   none
 }
 
+spec fn is_in_range(date: Date) -> Bool {
+  Date { year: 1900, month: 1, day: 1 } <= date <= Date { year: 2199, month: 12, day: 31 }
+}
+
 // Whether no other stored change is the same sale.
 pub spec fn repeats_none(changes: Changes, id: ChangeId, change: Change) -> Bool {
   every other: ChangeId {
@@ -140,6 +144,7 @@ pub State is saved_state.Stored {
 
     // These are proved of what every route saves. An older release's changes may break them.
     if not tx.skips_proof {
+      proved require every_saved(before, after, (_, change) => is_in_range(change.date))
       proved require every_saved(before, after, (_, change) => change.terms.strands_nothing())
       proved require every_saved(before, after, (id, change) => repeats_none(changes, id, change))
     }
