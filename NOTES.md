@@ -18,6 +18,7 @@ None.
 12. No sale that's recorded or corrected leaves experience with the business that it ends.
 13. No sale that's recorded or corrected has the same date, seller and shares as another stored one.
 14. A refused write changes nothing, and of two corrections that are sent at once with the same `ETag`, at most one alters the change.
+15. Data that an older release saved opens, and gives the same answers.
 
 ## Other rules
 - The year in which a transfer falls isn't prorated. A change passes on every calendar year that began before its date, whole. So a partial sale on 1 July shares all of that year, even what the seller earns afterward, unless its `last_year` is earlier. One on 1 January shares none of it, whatever its `last_year`.
@@ -37,6 +38,7 @@ None.
 - `through` has a change only if it moved or divided at least a cent of what the item lists. So it leaves out one that touched only years outside the rating period, and a sale from which the holder drew nothing of that source's.
 - A successor keeps the experience that it already had.
 - A year that's reported as zeros is passed on and listed like any other, except in sources and holders, which leave it out.
+- A sale that an older release saved with a `last_year` and no share for its seller still leaves it the later years. That includes any that reach the seller by a later report, or by an earlier change that's recorded now. Neither is refused.
 - If a sale repeats several that an older release saved, `duplicate_change` names the one that was recorded first.
 - Experience, sources and holders refuse an unknown or empty parameter with 400. Other routes ignore one. A list starts from its first page if `from` isn't one of its cursors.
 - A change's `inherited` item stays in the successor's answer after it has passed that experience on. Only `carried` goes down.

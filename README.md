@@ -65,7 +65,7 @@ A list takes `limit` (50, and at most 200) and `from`, which is the `next` of th
 
 When one change is read, recorded or corrected, the reply has an `ETag` header. It differs when the change does, and no restart or other write alters it. Send it back as `If-Match` with a correction or a withdrawal. If the change has been altered meanwhile, that gets 412 `precondition_failed` and does nothing, so read it again. Without `If-Match`, the later write wins.
 
-A change has a `date`, a `rule` and that rule's fields:
+A change has a `date`, a `rule` and that rule's fields. A date outside 1900-01-01 to 2199-12-31 gets 400, with `date` as the `field`. A query's `as_of` may be any date.
 
 | `rule` | Fields | What's inherited |
 |-|-|-|
@@ -91,6 +91,8 @@ A predecessor ends on the change's date, unless it keeps a share. A write that w
 - `change_after_end`: it would take part in a change after it ends, as by being sold twice.
 - `year_after_end`: it would have figures for a year that begins on or after the day that it ends.
 - `duplicate_change`: it's the seller in another stored partial sale with the same date and shares, whose id is given as `change`. It doesn't matter how the shares are ordered or written, or what either's `last_year` is. This is checked last. **A repeat with another date or other shares isn't caught,** and is charged twice.
+
+Corrections are refused for the same reasons as new changes. **A change that's already saved stays in effect, even if it would now be refused** for its date, for its `last_year` or as a duplicate, until it's withdrawn or corrected to an acceptable one. It doesn't stop a start, and causes no new refusal but that of its own duplicate. Nothing flags it, so look through `GET /changes` for any that an older release accepted.
 
 Every write rebuilds the successors that it affects, in the same transaction, and then logs each entity that it rebuilt, as in `info: rebuilt entity=bolt cause=corrected change=…`. Those lines can be lost, in a crash just after the save or if whatever reads the log falls behind.
 

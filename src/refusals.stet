@@ -2,19 +2,21 @@
 import error
 import json
 import server/http { Request, Response }
+import ./experience { Year }
 import ./ownership { Change, EntityId }
 import ./state { ChangeId, State, repeats_none }
 
 // Fails with 400 for a change that older releases accepted. Their data still has to open, so the
 // types can't refuse it. Call this inside the write, which a repeat of one of their requests skips.
 pub fn check_fields(change: Change) {
+  if Year.of(change.date.year) is none {
+    fail error.with_field(error.bad_request("must be from 1900-01-01 to 2199-12-31"), "date")
+  }
+
   if change.terms is :partial_sale(sale)
       and sale.last_year is not none
       and not sale.shares.has(sale.predecessor) {
-    fail error.with_field(
-      error.bad_request("a sale whose seller keeps no share can't have a last_year"),
-      "last_year",
-    )
+    fail error.with_field(error.bad_request("needs the seller to keep a share"), "last_year")
   }
 }
 

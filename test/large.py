@@ -8,7 +8,7 @@ from concurrent.futures import ThreadPoolExecutor
 from decimal import Decimal
 
 TOKEN = "a-token-for-this-script"
-DATE = "2200-01-01"
+DATE = "2199-12-31"
 MOST = 100_000_000_000  # the largest figure that can be reported
 
 
