@@ -10,6 +10,7 @@ from concurrent.futures import ThreadPoolExecutor
 TOKEN = "a-token-for-this-script"
 YEARS = range(1900, 2200)
 BUYERS = [f"buyer-{n}" for n in range(10_000)]
+LIMIT = 256 << 20  # the most bytes in an answer
 local = threading.local()
 
 
@@ -69,6 +70,25 @@ def inherit_10_000_times():
     return sales
 
 
+def grow_past_the_limit(sales):
+    """At any size, a query is answered or gets 422. Experience is refused only past its limit."""
+    for date in ["2199-07-02", "2199-07-03"]:
+        sales = sales + sell_slices(date, BUYERS[:4_000])
+    sales = sales + sell_slices("2199-07-04", BUYERS[:3_000])
+
+    # Each sale takes about 13 KB of gale's answer, and 16 KB of fern's.
+    for entity, date, count in [("gale", "2199-07-03", 18_000), ("fern", "2199-07-02", 14_000)]:
+        answer = ask(entity, "experience", date)
+        assert answer and len(answer) <= LIMIT < len(answer) * 1.3
+        check_whole(answer, sales[:count])
+    for entity, date in [("gale", "2199-07-04"), ("fern", "2199-07-03"), ("fern", "2199-07-04")]:
+        assert ask(entity, "experience", date) is None
+
+    ask("gale", "sources", "2199-12-31")
+    ask("fern", "holders", "2199-12-31")
+    assert len(json.loads(ask(BUYERS[-1], "experience", "2199-12-31"))["inherited"]) == 1
+
+
 settings = dict(os.environ, ANALYST_TOKENS=f"ann:{TOKEN}")
 with open("server.log", "w") as log:
     server = subprocess.Popen(
@@ -80,6 +100,6 @@ try:
     in_parallel(lambda id: call("PUT", f"/entities/{id}", {"name": "A business"}), names)
     for year in YEARS:
         call("PUT", f"/entities/fern/years/{year}", {"payroll": 500_000, "losses": 90_000})
-    inherit_10_000_times()
+    grow_past_the_limit(inherit_10_000_times())
 finally:
     server.kill()
