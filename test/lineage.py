@@ -120,10 +120,12 @@ def split_the_buyer_too(parts):
     assert len(ask("whole", "holders", later)) == 2000
     assert ask("buyer", "sources", later) == {}
 
-    # Nor do those for the years after its last, once it's corrected to have one.
+    # Nor do those for the years after its last, once it's corrected to have one. For that, the
+    # seller has to keep a share.
     path = f"/changes/{sale}"
     terms = {name: value for name, value in call("GET", path).items() if name != "id"}
-    call("PUT", path, {**terms, "last_year": 2019})
+    shares = {party: 0.05 for party in ["buyer"] + parts[1:]}
+    call("PUT", path, {**terms, "shares": shares, "last_year": 2019})
     query = f"as_of={later}&first_year=2020"
     sources = call("GET", f"/entities/{parts[-1]}/sources?{query}")["sources"]
     assert [item["entity"] for item in sources] == [parts[-1], "whole"]
