@@ -96,7 +96,9 @@ Corrections are refused for the same reasons as new changes. **A change that's a
 
 Every write rebuilds the successors that it affects, in the same transaction, and then logs each entity that it rebuilt, as in `info: rebuilt entity=bolt cause=corrected change=…`. Those lines can be lost, in a crash just after the save or if whatever reads the log falls behind.
 
-It holds up to 500,000 entities, a reported figure can be up to 100 billion, and a request's body up to 64 KiB. A write that needs more than about a second of CPU time, or 256 MiB, is refused and changes nothing. That's enough to rebuild a chain of about 50,000 changes with ten years each, or fewer if they have more parties or years. An experience query is refused too if its answer is too large to send, as it is for an entity that has inherited 300 years 10,000 times.
+It holds up to 500,000 entities, a reported figure can be up to 100 billion, and a request's body up to 64 KiB. A write that needs more than about a second of CPU time, or 256 MiB, is refused and changes nothing. That's enough to rebuild a chain of about 50,000 changes with ten years each, or fewer if they have more parties or years.
+
+**An experience query gets 422, with `query_too_large`, if its answer would be over 256 MiB,** or needs more than 10 seconds of CPU time. Each year of each `inherited` item takes 40 to 70 bytes, so the limit is about 4 to 6 million of them. An entity that has inherited 300 years 10,000 times, at 50.00 / 9.00 a year, gets its 133 MB in under a second. At 21,000 times it's refused. The server needs twice an answer's size in free memory, and a query gets 503 or 507 if that's short.
 
 A query for sources or holders replays just the changes that it depends on. **It gets 422, with `query_too_large`, if it needs more than 5 seconds of CPU time or 256 MiB,** or if a total would pass 92 quadrillion dollars. With ten years for each business, a buyer of 2,000, a 2,000-way split and a chain of 200 resales each take about a tenth of a second or less. The limit is reached at 2 to 3 million ids in an answer's `through` lists, or where a sale's parties times its seller's sources come to 3 to 4 million.
 

@@ -1,17 +1,24 @@
 // The route that says what experience an entity carries, and whose it was.
-import error
 import json { Json }
+import tasks
 import time { Date }
-import server/http { Request, SignedIn }
+import server/http { Request, Response, SignedIn }
 import server/verbs { Verbs }
 import ./carried
 import ./experience { YearView }
 import ./ownership { EntityId, Terms }
 import ./queries
-import ./state { database, State }
+import ./state { Entry, State }
+import ./timeline { EntryKey }
+
+// A query is refused past these. README.md gives them. The largest answer is well within `limits`.
+const max_answer_bytes = 256 << 20
+const limits = tasks.Limits { cpu: :total(10s), memory: 1 << 30 }
 
 pub fn add_routes(edit router: http.Router<Text>) {
-  router.read("GET /entities/:id/experience", show)
+  router.with(http.Options { cpu: 20s, memory: 2 << 30 }, group => {
+    group.read("GET /entities/:id/experience", show)
+  })
 }
 
 data AsOf is http.Query { as_of: Date? }
@@ -31,24 +38,41 @@ data Inheritance is Json {
   years: List<YearView>,
 }
 
-fn show(_: SignedIn<Text>, request: Request, id: EntityId, query: AsOf) -> ExperienceView {
+fn show(_: SignedIn<Text>, request: Request, id: EntityId, query: AsOf) -> Response {
   queries.check_parameters(request, ["as_of"])
   as_of = query.as_of else time.date(Clock.now())
-  database.read(request, state => {
-    if not state.entities.has(id) { fail error.not_found() }
-    years = experience.view(carried.on_date(state, id, as_of))
-    ExperienceView { entity: id, as_of, carried: years, inherited: inheritances(state, id, as_of) }
-  })
+  queries.answer(request, id, limits, state => write_answer(state, id, as_of, max_answer_bytes))
 }
 
-fn inheritances(state: State, entity: EntityId, as_of: Date) -> List<Inheritance> {
-  state.ledger.all().under(entity).through((entity, as_of)).filter_map(row => {
-    (_, date, change) = row.key()
-    years = experience.view(try row.value().inherited)
-    terms = state.changes.get(change)?.terms else panic("an entry's change is stored")
-    predecessors = terms.predecessors().keys().sorted()
-    Inheritance { change, date, rule: rule_name(terms), predecessors, years }
-  })
+// It's written an item at a time, so that one that's too large is refused before it takes more
+// room.
+fn write_answer(state: State, entity: EntityId, as_of: Date, max_bytes: Int) -> Text {
+  years = experience.view(carried.on_date(state, entity, as_of))
+  empty = json.encode(ExperienceView { entity, as_of, carried: years, inherited: [] })
+  var body: Text = empty.strip_suffix(ending) else panic("`inherited` comes last")
+  for row in state.ledger.all().under(entity).through((entity, as_of)) {
+    item = inheritance(state, row.key(), row.value()) else continue
+    if not body.ends_with("[") { body.push(',') }
+    json.encode_to(item, edit body)
+    if body.size + ending.size > max_bytes { fail queries.too_large() }
+  }
+
+  body.add(ending)
+  body
+}
+
+const ending = "]}"
+
+fn inheritance(state: State, key: EntryKey, entry: Entry) -> Inheritance? {
+  (_, date, change) = key
+  years = experience.view(try entry.inherited)
+
+  // A sale may have thousands of shares, so this mustn't copy the change.
+  (rule, predecessors) = state.changes.read(change, stored => {
+    (rule_name(stored.terms), stored.terms.predecessors().keys().sorted())
+  }) else panic("an entry's change is stored")
+
+  Inheritance { change, date, rule, predecessors, years }
 }
 
 fn rule_name(terms: Terms) -> Text {

@@ -8,6 +8,7 @@ import ./experience { Amount, Dollars, Experience, Figures, Measure, Year, YearV
 import ./history { History }
 import ./ownership { EntityId }
 import ./pool { Lot, Pool }
+import ./queries
 import ./spread
 import ./state { ChangeId, State }
 import ./trails { StepNumber, Trail, Trails }
@@ -159,14 +160,10 @@ fn total_of(years: Experience) -> Figures {
   var total = experience.zeros
   for _, figures in years {
     total = Figures {
-      payroll: total.payroll.checked_add(figures.payroll) else fail too_large(),
-      losses: total.losses.checked_add(figures.losses) else fail too_large(),
+      payroll: total.payroll.checked_add(figures.payroll) else fail queries.too_large(),
+      losses: total.losses.checked_add(figures.losses) else fail queries.too_large(),
     }
   }
 
   total
-}
-
-pub fn too_large() -> error.Error {
-  error.new(422, "this query is too large to answer", code: "query_too_large")
 }

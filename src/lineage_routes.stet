@@ -9,13 +9,12 @@ import ./experience { Year }
 import ./lineage { Question }
 import ./ownership { EntityId }
 import ./queries
-import ./state { database, State }
+import ./state { State }
 
 // A query is refused past these. README.md gives them.
 const limits = tasks.Limits { cpu: :total(5s), memory: 256 << 20 }
 
 pub fn add_routes(edit router: http.Router<Text>) {
-  // The request's own limits end it with a 5xx, so they leave room for `limits` to come first.
   router.with(http.Options { cpu: 10s, memory: 1 << 30 }, group => {
     group.read("GET /entities/:id/sources", show_sources)
     group.read("GET /entities/:id/holders", show_holders)
@@ -47,19 +46,5 @@ fn answer<T: Json>(
   question: Question,
   work_out: pure fn(State, Question) -> T fails error.Error,
 ) -> Response {
-  tasks.isolated(limits: limits, () => database.read(request, state => {
-    if not state.entities.has(question.entity) { fail error.not_found() }
-    http.json_of(200, work_out(state, question))
-  })) catch tasks.StopReport(report) {
-    fail refusal(report)
-  }
-}
-
-fn refusal(report: tasks.StopReport) -> error.Error {
-  match report.reason {
-    :memory if report.out_of_shared_memory => error.new(503, "other work holds the memory")
-    :cpu | :memory => lineage.too_large()
-    :canceled | :shutdown => error.new(503, "the query was stopped")
-    :panic => error.new(500, "the query panicked")
-  }
+  queries.answer(request, question.entity, limits, state => json.encode(work_out(state, question)))
 }

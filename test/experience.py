@@ -84,8 +84,7 @@ def grow_past_the_limit(sales):
     for entity, date in [("gale", "2199-07-04"), ("fern", "2199-07-03"), ("fern", "2199-07-04")]:
         assert ask(entity, "experience", date) is None
 
-    ask("gale", "sources", "2199-12-31")
-    ask("fern", "holders", "2199-12-31")
+    in_parallel(lambda query: ask(*query, "2199-12-31"), [("gale", "sources"), ("fern", "holders")])
     assert len(json.loads(ask(BUYERS[-1], "experience", "2199-12-31"))["inherited"]) == 1
 
 
