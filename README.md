@@ -100,7 +100,7 @@ It holds up to 500,000 entities, a reported figure can be up to 100 billion, and
 
 **An experience query gets 422, with `query_too_large`, if its answer would be over 256 MiB,** or needs more than 10 seconds of CPU time. Each year of each `inherited` item takes 40 to 70 bytes, so the limit is about 4 to 6 million of them. An entity that has inherited 300 years 10,000 times, at 50.00 / 9.00 a year, gets its 133 MB in under a second. At 21,000 times it's refused. The server needs twice an answer's size in free memory, and a query gets 503 or 507 if that's short.
 
-A query for sources or holders replays just the changes that it depends on. **It gets 422, with `query_too_large`, if it needs more than 5 seconds of CPU time or 256 MiB,** or if a total would pass 92 quadrillion dollars. With ten years for each business, a buyer of 2,000, a 2,000-way split and a chain of 200 resales each take about a tenth of a second or less. The limit is reached at 2 to 3 million ids in an answer's `through` lists, or where a sale's parties times its seller's sources come to 3 to 4 million.
+A query for sources or holders replays just the changes that it depends on. **It gets 422, with `query_too_large`, if it needs more than 5 seconds of CPU time or 256 MiB,** or if a total would pass 92 quadrillion dollars. With ten years for each business, a buyer of 2,000, a 2,000-way split and a chain of 200 resales each take about a tenth of a second or less. The limit is reached at 2 to 3 million ids in an answer's `through` lists, or where a sale's parties times its seller's sources come to about 2 million.
 
 A start replays every change, and mends the saved experience if that's different, as after a release that changes a rule. It needs room for that: if the disk is full, or the memory limit (`STET_MEMORY`) can't hold the old experience beside the new, it says so and exits with 1. Give it more, and start it again.
 
@@ -118,6 +118,8 @@ The server saves what each change left each of its parties with, in a table call
   - Together the parties carry exactly as much afterward as before, apart from what a new start drops.
 - Every write that starts from a right ledger leaves a right one, so no successor is left out of date. That holds for any route that's added later, too.
 - Replaying all the changes, as the server does when it starts, gives a right ledger whatever was there before.
+- No route, including one that's added later, records or corrects a change so that it's dated outside 1900 to 2199, has the same date, seller and shares as another stored sale, or leaves any year with a business that it ends. In a right ledger, such a business is left with nothing. None of this is claimed of what an older release saved.
+- The search for a duplicate finds one just when another stored sale has the same date, seller and shares.
 - Tracing a figure for sources or holders never loses or makes up a cent: the parts that are held or dropped add up to the source's figure, and none is negative.
 - When a party to a partial sale draws its amount from the seller's sources, no source gives more than it has left. Each gives in proportion to what earlier parties left of it, to within less than a cent. So a party can end up more than a cent from its stated percentage of any one source.
 
@@ -128,17 +130,20 @@ The proofs don't promise that a request succeeds, and they trust the store to ke
 - The rest of sources and holders: finding the changes and reports to trace, how much each party draws, who is listed with what, what's dropped, and which source gives an odd cent. So are `through`, `ended`, the rating period, a sale's `last_year`, and that the two queries agree. After random changes, corrections and reports, both match a plain model.
 - That a start does replay the changes, and saves and logs what it mends, whether entries were wrong, missing or left over. That includes a whole ledger of over 64 MiB.
 - Shutdowns. Under every rule, a corrected rule or `last_year`, a date moved past another change, a withdrawal and a late report of a predecessor's year are each made whole or not at all, and kept if they were acknowledged. That's through a simulated SIGTERM, crash, power failure, full disk or failed sync.
+- The status, `error`, `field` and order of each refusal, and that it changes nothing.
+- That an `ETag` differs just when the change is shown differently, and that a write with `If-Match` is made just when it matches. Two analysts read and correct at random, among restarts and other writes, and also at the same time.
+- That saved changes which would now be refused stay in effect, and cause no other refusal. The random runs include repeated sales, and sellers that ended with a `last_year`.
 - Writes that race, the log's lines, and the need for a token.
-- That the built server handles a chain of 500 sales and a 5,000-way split and merger, and corrects the `last_year` of a 5,000-way sale. It also answers for sources and holders at the three sizes above, and gives 422 past each limit.
+- That the built server handles a chain of 500 sales and a 5,000-way split and merger, and corrects the `last_year` of a 5,000-way sale. It also answers for sources and holders at the three sizes above, and gives 422 past each limit. It sends an experience answer of 240 MB whole, and gives 422 past 256 MiB.
 
 **Checked at run time:**
-- Every write is checked for the three conflicts above.
+- Every write is checked for the first three conflicts above.
 - Every answer's sources are checked to add up to what the entity carries, and its holders and drops to what it reported, for each year. If they didn't, the request would fail.
 - The proofs rest on two checks of the store's answers, which would fail the request: that the entries found on either side of a change or a date are on those sides, and that the list of a write's edits is complete.
 - A year's sum that overflowed would fail the request too, though the limits leave no way to reach that.
 
 ## The code
 
-src/state.stet has the stored data and the rules on every write, and the `_routes` files have the API. src/transfer.stet has what each rule does, and src/carried.stet finds what an entity carries. At the end of a write, src/edits.stet finds what it changed, and src/ledger.stet replays the changes that this affects. src/built.stet defines a right ledger, and src/proofs/ has the lemmas.
+src/state.stet has the stored data and the rules on every write, and the `_routes` files have the API. src/refusals.stet says why a write is refused, and src/queries.stet runs a query under its limits. src/transfer.stet has what each rule does, and src/carried.stet finds what an entity carries. At the end of a write, src/edits.stet finds what it changed, and src/ledger.stet replays the changes that this affects. src/built.stet defines a right ledger, and src/proofs/ has the lemmas.
 
 src/lineage.stet answers for sources and holders. src/history.stet finds the changes that a query depends on, and src/spread.stet replays them for one figure at a time. src/pool.stet has the rule for drawing cents, and src/trails.stet keeps track of `through`.
