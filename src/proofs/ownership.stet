@@ -84,10 +84,5 @@ pub proof fn repeats_share_a_key(change: Change, other: Change) {
       and change.terms is :partial_sale(sale)
       and other.terms is :partial_sale(same) {
     permutation_of_equal_maps(sale.shares, same.shares)
-    permutation_sum(
-      sale.shares.entry_list(),
-      same.shares.entry_list(),
-      entry => hash_of_share(entry),
-    )
   }
 }
