@@ -118,7 +118,7 @@ The server saves what each change left each of its parties with, in a table call
   - Together the parties carry exactly as much afterward as before, apart from what a new start drops.
 - Every write that starts from a right ledger leaves a right one, so no successor is left out of date. That holds for any route that's added later, too.
 - Replaying all the changes, as the server does when it starts, gives a right ledger whatever was there before.
-- No route, including one that's added later, records or corrects a change so that it's dated outside 1900 to 2199, has the same date, seller and shares as another stored sale, or leaves any year with a business that it ends. In a right ledger, such a business is left with nothing. None of this is claimed of what an older release saved.
+- No route, including one that's added later, records or corrects a change so that it's dated outside 1900 to 2199, has the same date, seller and shares as another stored sale, or leaves any year with a business that it ends. So in a right ledger, a business carries nothing out of the change that ends it. None of this is claimed of what an older release saved.
 - The search for a duplicate finds one just when another stored sale has the same date, seller and shares.
 - Tracing a figure for sources or holders never loses or makes up a cent: the parts that are held or dropped add up to the source's figure, and none is negative.
 - When a party to a partial sale draws its amount from the seller's sources, no source gives more than it has left. Each gives in proportion to what earlier parties left of it, to within less than a cent. So a party can end up more than a cent from its stated percentage of any one source.

@@ -44,8 +44,7 @@ fn show(_: SignedIn<Text>, request: Request, id: EntityId, query: AsOf) -> Respo
   queries.answer(request, id, limits, state => write_answer(state, id, as_of, max_answer_bytes))
 }
 
-// It's written an item at a time, so that one that's too large is refused before it takes more
-// room.
+// Writes an ExperienceView an item at a time, so that it can stop as soon as it's too large.
 fn write_answer(state: State, entity: EntityId, as_of: Date, max_bytes: Int) -> Text {
   years = experience.view(carried.on_date(state, entity, as_of))
   empty = json.encode(ExperienceView { entity, as_of, carried: years, inherited: [] })

@@ -6,8 +6,8 @@ import ./experience { Year }
 import ./ownership { Change, EntityId }
 import ./state { ChangeId, State, repeats_none }
 
-// Fails with 400 for a change that older releases accepted. Their data still has to open, so the
-// types can't refuse it. Call this inside the write, which a repeat of one of their requests skips.
+// Fails with 400 for a bad date or last year. The types can't refuse these, since saved changes may
+// have them. Call this inside the write, so that a repeated idempotency key gets its first reply.
 pub fn check_fields(change: Change) {
   if Year.of(change.date.year) is none {
     fail error.with_field(error.bad_request("must be from 1900-01-01 to 2199-12-31"), "date")

@@ -53,7 +53,7 @@ test "they cause no refusal but that of their own duplicates" {
     expect analyst().post("/changes", repeat).text_at("change") == ids[1]
     expect analyst().put("/changes/{ids[1]}", repeat).text_at("change") == ids[2]
 
-    // Each of these has some of them replayed.
+    // Other writes to their parties go ahead, even those that have them replayed.
     add_entity("hill", [(2023, "1000", "0")])
     id = add_change(acquisition("2024-01-10", "hill", "fern"))
     _ = add_change(partial_sale("2024-07-01", "fern", [("fern", 70), ("ivy", 30)]))
