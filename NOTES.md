@@ -1,7 +1,7 @@
 # Notes
 
 ## Open questions about the spec
-None.
+- **May a new write add to what an older release's sale left with an ended business?** A saved sale that has a `last_year` and no share for its seller still leaves it the later years. A late report, or an earlier sale to that seller that's recorded now, can add to them. Here that's accepted, since a saved change may cause no new refusal. Correcting the saved sale passes them on. The alternative is to refuse such a write until then.
 
 ## Rules that must always hold
 1. After an acquisition or a merger, the successor inherits exactly the sum of its predecessors' payroll and losses, for each year.
@@ -38,7 +38,6 @@ None.
 - `through` has a change only if it moved or divided at least a cent of what the item lists. So it leaves out one that touched only years outside the rating period, and a sale from which the holder drew nothing of that source's.
 - A successor keeps the experience that it already had.
 - A year that's reported as zeros is passed on and listed like any other, except in sources and holders, which leave it out.
-- A sale that an older release saved with a `last_year` and no share for its seller still leaves it the later years. That includes any that reach the seller by a later report, or by an earlier change that's recorded now. Neither is refused.
 - If a sale repeats several that an older release saved, `duplicate_change` names the one that was recorded first.
 - Experience, sources and holders refuse an unknown or empty parameter with 400. Other routes ignore one. A list starts from its first page if `from` isn't one of its cursors.
 - A change's `inherited` item stays in the successor's answer after it has passed that experience on. Only `carried` goes down.
