@@ -1,6 +1,6 @@
 # Ownership Change Experience Transfer
 
-An HTTP service that records who bought, merged, split or reopened a business, and works out whose payroll and loss experience each business carries on any date. NOTES.md has the rules, and any open question.
+An HTTP service that records who bought, merged, split or reopened a business, and works out whose payroll and loss experience each business carries on any date. NOTES.md has the rules.
 
 ## Running it
 

@@ -97,7 +97,7 @@ pub spec fn is_entry_for(
   }
 }
 
-// Rule 10, from the parties' side: a sale does nothing to anyone for a year after its last.
+// A sale does nothing to anyone for a year after its last.
 pub proof fn later_years_stay_put(
   entities: Entities,
   changes: Changes,
@@ -132,7 +132,7 @@ spec fn is_left_alone(
     and if entry.inherited is some(years) { cents(years, year, measure) == 0 }
 }
 
-// Rule 12, from the side of a business that ends: its last change leaves it with nothing.
+// A business that ends carries nothing out of its last change.
 pub proof fn nothing_stays_with_the_ended(
   entities: Entities,
   changes: Changes,

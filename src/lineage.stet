@@ -143,7 +143,7 @@ fn list_items(
     .sorted_by(item => item.entity[..])
 }
 
-// Rules 7 and 8. It's better to fail than to give a rater a breakdown that doesn't add up.
+// It's better to fail than to give a rater a breakdown that doesn't add up.
 fn check_sum(parts: [List<YearView>], whole: Experience) {
   var sum = Experience()
   for part in parts {

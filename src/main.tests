@@ -165,7 +165,8 @@ fn sum_of(parts: [Part]) -> List<Int> {
   List.filled_by(all_figures.size, at => parts.sum(part => part.cents[at]))
 }
 
-// Rules 7 to 9, which are read from the server's own answers and don't rest on the model's draws.
+// Sources add up to what's carried, holders and drops add up to what was reported, and the two
+// queries agree. This reads the server's own answers, and doesn't rest on the model's draws.
 fn expect_lineages_add_up(model: Model, as_of: Day) {
   answers = Business.all.map(business => ask_lineage(business, "as_of={as_of.text}"))
   for at, business in Business.all {

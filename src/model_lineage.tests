@@ -1,5 +1,5 @@
-// The model's sources and holders, written from the ticket. It replays every change for every
-// business, with each path written out, and mustn't call any of the code that it checks.
+// The model's sources and holders, written from README.md and NOTES.md. It replays every change for
+// every business, with each path written out, and mustn't call any of the code that it checks.
 import ./model { Business, Day, Model, Year, all_figures, divide }
 
 // One item of an answer. `owner` is a business's name, or the id of the new start that dropped it,

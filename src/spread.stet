@@ -21,7 +21,7 @@ spec fn reported(history: History, source: EntityId, year: Year, measure: Measur
 }
 
 pub fn follow(history: History, year: Year, measure: Measure, edit trails: Trails) -> Spread {
-  // Rule 8, for whatever changes the history has.
+  // What's held and dropped adds up to what each source reported, whatever changes the history has.
   claim every source: EntityId {
     result.total_from(source) == reported(history, source, year, measure)
   }

@@ -32,7 +32,7 @@ pub fn Terms.transfer(self, edit carried: Holdings) -> Holdings {
   inherited
 }
 
-// Rules 1 to 3, 10 and 11, for what's carried before and after a change, and what its successors
+// Whether a change keeps its rule, given what's carried before and after it and what its successors
 // inherit.
 pub spec fn Terms.is_obeyed(self, before: Holdings, after: Holdings, inherited: Holdings) -> Bool {
   opaque
