@@ -2,26 +2,20 @@
 import random
 import tasks
 import server/scenarios { Reply, TestClient, kill, start }
-import ./ownership { Percent }
+import ./fern { add_fern_gale_and_ivy, end_of_2024, sale_to_gale }
 import ./scenes {
   acquisition, add_change, add_entity, analyst, carried, colleague, merger, new_start, partial_sale,
-  report, with_last_year, with_server,
+  report, with_server,
 }
 
 with scenarios
 
-const end_of_2024 = "2024-12-31"
-
-fn sale_to_gale(share: Int, last_year: Str) -> Text {
-  shares: List<(Text, Percent)> = [("fern", Percent(100 - share)), ("gale", Percent(share))]
-  with_last_year(partial_sale("2024-07-01", "fern", shares), last_year)
-}
+const sale_date = "2024-07-01"
 
 // Returns the path of a sale of 30%, up to 2023.
 fn set_up() -> Text {
-  add_entity("fern", [(2023, "500000", "90000"), (2024, "700000", "400000")])
-  for id in ["gale", "ivy"] { add_entity(id) }
-  "/changes/{add_change(sale_to_gale(30, "2023"))}"
+  add_fern_gale_and_ivy()
+  "/changes/{add_change(sale_to_gale(sale_date, 30, "2023"))}"
 }
 
 fn etag_at(path: Str) -> Text { analyst().get(path).header("etag") }
@@ -38,13 +32,14 @@ test "a correction or withdrawal from an old copy is refused" {
     start([])
     expect etag_at(path) == etag
 
-    first = if_match(analyst(), etag).put(path, sale_to_gale(30, "2022"))
+    first = if_match(analyst(), etag).put(path, sale_to_gale(sale_date, 30, "2022"))
     expect first.status() == 200 and first.header("etag") != etag
-    expect if_match(colleague(), etag).put(path, sale_to_gale(40, "2023")).status() == 412
+    second = sale_to_gale(sale_date, 40, "2023")
+    expect if_match(colleague(), etag).put(path, second).status() == 412
     expect if_match(colleague(), etag).delete(path).status() == 412
     expect carried("gale", end_of_2024) == ""
 
-    expect if_match(colleague(), etag_at(path)).put(path, sale_to_gale(40, "2023")).status() == 200
+    expect if_match(colleague(), etag_at(path)).put(path, second).status() == 200
     expect carried("gale", end_of_2024) == "2023 200000.00 36000.00"
     expect analyst().delete(path).status() == 204
   })
@@ -56,7 +51,7 @@ test "of two corrections that are sent at once with one ETag, just one is made" 
     etag = etag_at(path)
     statuses = simulate(only: [], () => tasks.map_index(2, i => {
       client = if_match([analyst(), colleague()][i], etag)
-      client.put(path, sale_to_gale(40 + 10 * i, "2023")).status()
+      client.put(path, sale_to_gale(sale_date, 40 + 10 * i, "2023")).status()
     }))
 
     expect statuses.sorted() == [200, 412]
@@ -70,7 +65,7 @@ test "a repeated idempotency key gets its first reply and ETag, though its If-Ma
     path = set_up()
     client = if_match(analyst(), etag_at(path)).with_header("idempotency-key", "correction")
     for _ in 0..2 {
-      reply = client.put(path, sale_to_gale(40, "2023"))
+      reply = client.put(path, sale_to_gale(sale_date, 40, "2023"))
       expect reply.status() == 200 and reply.header("etag") == etag_at(path)
     }
   })
@@ -79,7 +74,7 @@ test "a repeated idempotency key gets its first reply and ETag, though its If-Ma
 test "If-Match may be a list or a star, and is checked after 400 and 404 but before 409" {
   with_server(() => {
     path = set_up()
-    (etag, sale) = (etag_at(path), sale_to_gale(30, "2023"))
+    (etag, sale) = (etag_at(path), sale_to_gale(sale_date, 30, "2023"))
     for header in ["*", "\"other\", {etag}"] {
       expect if_match(analyst(), header).put(path, sale).status() == 200
     }
@@ -100,7 +95,7 @@ test "without If-Match the later write wins, whatever other conditions it has" {
   with_server(() => {
     path = set_up()
     client = analyst().with_header("if-none-match", "*")
-    expect client.put(path, sale_to_gale(40, "2023")).status() == 200
+    expect client.put(path, sale_to_gale(sale_date, 40, "2023")).status() == 200
     expect client.get(path).status() == 200
     expect client.delete(path).status() == 204
   })
@@ -109,20 +104,20 @@ test "without If-Match the later write wins, whatever other conditions it has" {
 // For each part of a change, two of these differ in that alone.
 fn versions() -> List<Text> {
   [
-    sale_to_gale(30, "null"),
-    sale_to_gale(30, "2022"),
-    sale_to_gale(30, "2023"),
-    sale_to_gale(31, "null"),
+    sale_to_gale(sale_date, 30, "null"),
+    sale_to_gale(sale_date, 30, "2022"),
+    sale_to_gale(sale_date, 30, "2023"),
+    sale_to_gale(sale_date, 31, "null"),
     partial_sale("2024-07-02", "fern", [("fern", 70), ("gale", 30)]),
-    partial_sale("2024-07-01", "fern", [("gale", 30), ("fern", 70)]),
-    partial_sale("2024-07-01", "fern", [("fern", 70), ("ivy", 30)]),
-    partial_sale("2024-07-01", "gale", [("fern", 70), ("gale", 30)]),
-    acquisition("2024-07-01", "fern", "gale"),
-    acquisition("2024-07-01", "fern", "ivy"),
-    acquisition("2024-07-01", "gale", "ivy"),
-    new_start("2024-07-01", "fern", "gale"),
-    merger("2024-07-01", ["gale", "fern"], "ivy"),
-    merger("2024-07-01", ["gale", "hill"], "ivy"),
+    partial_sale(sale_date, "fern", [("gale", 30), ("fern", 70)]),
+    partial_sale(sale_date, "fern", [("fern", 70), ("ivy", 30)]),
+    partial_sale(sale_date, "gale", [("fern", 70), ("gale", 30)]),
+    acquisition(sale_date, "fern", "gale"),
+    acquisition(sale_date, "fern", "ivy"),
+    acquisition(sale_date, "gale", "ivy"),
+    new_start(sale_date, "fern", "gale"),
+    merger(sale_date, ["gale", "fern"], "ivy"),
+    merger(sale_date, ["gale", "hill"], "ivy"),
   ]
 }
 

@@ -1,8 +1,8 @@
 import error
 import server/scenarios { kill, set_disk_fault, start }
-import ./experience { Experience, Figures }
 import ./ledger
 import ./ownership { Change, Handover }
+import ./samples { of_years }
 import ./state { Entity }
 import ./scenes {
   acquisition, add_change, add_entity, analyst, carried, experience_of, merger, new_start,
@@ -144,7 +144,7 @@ test "an unknown or empty parameter is refused" {
 
 test "an answer is refused just when it's over the limit" {
   var state = State {}
-  own: Experience = Map.of_pairs([(2023, Figures { payroll: 10, losses: 1 })])
+  own = of_years([(2023, 10, 1)])
   date = Date { year: 2024, month: 7, day: 1 }
   for id in ["a", "b", "c"] {
     state.entities.insert(id, Entity { name: "A business", own })

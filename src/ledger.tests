@@ -5,6 +5,7 @@ import random
 import time { Date }
 import ./experience { Dollars, Figures, cents }
 import ./ownership { Handover, Merger, PartialSale, Terms }
+import ./samples { pick }
 import ./state { Entity }
 
 const ids: [EntityId] = ["a", "a-", "aa", "b"]
@@ -18,10 +19,6 @@ const dates: [Date] = [
   Date { year: 2022, month: 1, day: 2 },
   Date { year: 9999, month: 12, day: 31 },
 ]
-
-fn pick<T: Copy + Owned>(edit rng: random.Rng, choices: [T]) -> T {
-  choices[rng.below(choices.size)]
-}
 
 fn random_terms(edit rng: random.Rng) -> Terms {
   var shuffled = copy ids

@@ -2,6 +2,7 @@ import json
 import tasks
 import server/scenarios { Reply, anonymous, kill, start }
 import ./experience { Figures }
+import ./fern { end_of_2024, sale_to_gale }
 import ./lineage { Drop, Item }
 import ./old_release { add_old_change, with_upgraded_server }
 import ./scenes {
@@ -256,18 +257,14 @@ test "a change is listed only if it moved some of the listed cents" {
   })
 }
 
-const end_of_2024 = "2024-12-31"
-
-fn sale_to_gale() -> Text {
-  partial_sale("2024-01-15", "fern", [("fern", 70), ("gale", 30)])
-}
+const sale_date = "2024-01-15"
 
 // The sale stops at 2023, and Fern then has a bad year.
 fn sell_to_gale() -> Letters {
   add_entity("fern", [(2023, "500000", "90000")])
   add_entity("gale")
   var letters = Letters()
-  record(edit letters, "T", with_last_year(sale_to_gale(), "2023"))
+  record(edit letters, "T", sale_to_gale(sale_date, last_year: "2023"))
   expect report("fern", 2024, "700000", "400000").status() == 200
   letters
 }
@@ -293,16 +290,16 @@ test "a sale divides the years up to its last, which a correction can remove, al
     path = "/changes/{letters.key_at(0)}"
     expect_2023_alone_is_divided(letters)
 
-    for change in [sale_to_gale(), with_last_year(sale_to_gale(), "2030")] {
+    for change in [sale_to_gale(sale_date), sale_to_gale(sale_date, last_year: "2030")] {
       reply = analyst().put(path, change)
       expect reply.status() == 200 and reply.contains("last_year") == change.contains("last_year")
       expect carried("gale", end_of_2024) == "2023 150000.00 27000.00, 2024 210000.00 120000.00"
     }
 
-    expect analyst().put(path, with_last_year(sale_to_gale(), "2022")).status() == 200
+    expect analyst().put(path, sale_to_gale(sale_date, last_year: "2022")).status() == 200
     expect carried("gale", end_of_2024) == "" and first_inherited("gale") == ""
 
-    expect analyst().put(path, with_last_year(sale_to_gale(), "2023")).status() == 200
+    expect analyst().put(path, sale_to_gale(sale_date, last_year: "2023")).status() == 200
     kill()
     start([])
     expect analyst().get(path).int_at("last_year") == 2023
@@ -330,7 +327,7 @@ test "a sale leaves alone the later years that were inherited, and the next sale
     // A correction that's refused changes none of that.
     [sale_id, purchase_id, _] = letters.keys() else panic("three changes were recorded")
     for last_year in ["1899", "2200", "2023.5", `"soon"`] {
-      corrected = with_last_year(sale_to_gale(), last_year)
+      corrected = sale_to_gale(sale_date, last_year: last_year)
       expect analyst().put("/changes/{sale_id}", corrected).status() == 400
     }
 

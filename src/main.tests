@@ -6,11 +6,10 @@ import ./model { Business, Day, Deal, Model, Recorded, Year, all_figures }
 import ./model_json { body_of, read_answer, read_lineage }
 import ./model_lineage { Lineage, Part, lineages }
 import ./old_release { add_old_change, with_upgraded_server }
+import ./samples { pick }
 import ./scenes { add_entity, analyst, experience_of, rebuilds_logged, report, with_server }
 
 with scenarios
-
-fn pick<T: Copy + Owned>(edit rng: Rng, choices: [T]) -> T { choices[rng.below(choices.size)] }
 
 // A third of the time the shares are as even as they can be, which makes for ties.
 fn random_shares(edit rng: Rng, owners: [Business]) -> List<(Business, Int)> {

@@ -1,5 +1,6 @@
 // Changes that an older release saved, and that would be refused today.
 import server/scenarios { kill, start }
+import ./fern { add_fern_gale_and_ivy, end_of_2024, sale_of_all, sale_to_gale }
 import ./old_release { add_old_change, with_upgraded_server }
 import ./scenes {
   acquisition, add_change, add_entity, analyst, carried, listed_ids, partial_sale, report,
@@ -8,22 +9,12 @@ import ./scenes {
 
 with scenarios
 
-const end_of_2024 = "2024-12-31"
-
-fn sale_to_gale(date: Str) -> Text { partial_sale(date, "fern", [("fern", 70), ("gale", 30)]) }
-
-fn sale_of_all() -> Text {
-  partial_sale("2024-10-15", "fern", [("gale", 50), ("ivy", 50)])
-}
-
 // A mistyped year, a sale that was entered twice, and one that strands 2024. Returns their ids.
 fn save_four_sales() -> List<Text> {
-  add_entity("fern", [(2023, "500000", "90000"), (2024, "700000", "400000")])
-  for id in ["gale", "ivy"] { add_entity(id) }
-  repeated = with_last_year(sale_to_gale("2024-07-01"), "2023")
-  [sale_to_gale("0224-07-01"), repeated, repeated, with_last_year(sale_of_all(), "2023")].map(
-    sale => add_old_change(sale)
-  )
+  add_fern_gale_and_ivy()
+  repeated = sale_to_gale("2024-07-01", last_year: "2023")
+  stranding = with_last_year(sale_of_all("2024-10-15"), "2023")
+  [sale_to_gale("0224-07-01"), repeated, repeated, stranding].map(sale => add_old_change(sale))
 }
 
 test "they stay in effect until they're corrected or withdrawn" {
@@ -39,7 +30,7 @@ test "they stay in effect until they're corrected or withdrawn" {
     expect report("fern", 2023, "500000", "100000").status() == 200
     expect carried("ivy", end_of_2024) == "2023 122500.00 24500.00"
 
-    expect analyst().put("/changes/{ids[3]}", sale_of_all()).status() == 200
+    expect analyst().put("/changes/{ids[3]}", sale_of_all("2024-10-15")).status() == 200
     expect analyst().delete("/changes/{ids[2]}").status() == 204
     expect carried("ivy", end_of_2024) == "2023 175000.00 35000.00, 2024 350000.00 200000.00"
     expect carried("fern", end_of_2024) == ""
@@ -68,8 +59,8 @@ test "a correction has to make one acceptable, and can't leave it as it is" {
     ids = save_four_sales()
     for (at, sale, status) in [
       (0, sale_to_gale("0224-07-01"), 400),
-      (2, with_last_year(sale_to_gale("2024-07-01"), "2023"), 409),
-      (3, with_last_year(sale_of_all(), "2023"), 400),
+      (2, sale_to_gale("2024-07-01", last_year: "2023"), 409),
+      (3, with_last_year(sale_of_all("2024-10-15"), "2023"), 400),
       (0, sale_to_gale("2024-01-01"), 200),
     ] {
       path = "/changes/{ids[at]}"
