@@ -1,11 +1,12 @@
+import json { Json }
 import time { Date }
 import server/scenarios { checkpoint, kill, set_disk_fault, start }
 import ./experience { Figures }
-import ./main
 import ./scenes {
-  acquisition, add_change, add_entity, analyst, carried, experience_of, token, rebuilds_logged,
-  report, with_server,
+  acquisition, add_change, add_entity, analyst, carried, experience_of, rebuilds_logged, report,
+  with_server,
 }
+import ./store_edits { start_after_edits, with_editable_store }
 
 with scenarios
 
@@ -63,45 +64,34 @@ test "a correction and a withdrawal log the entities that lose experience too" {
   })
 }
 
-// With DAMAGE set, this first saves a wrong ledger, as a faulty build might.
-fn main_after_damage() -> u8 {
-  if Env.get("DAMAGE") is some(kind) {
-    damage(kind) catch _ { return 1 }
-  }
+// The ways in which a faulty build might leave the ledger wrong.
+type Damage = emptied | missing | no_such_change | other_date | no_party
 
-  main.main()
-}
+Damage is Json
 
-fn damage(kind: Str) {
-  with saved_state.Store = database.open() {
-    database.change(
-      rules.no_caller(),
-      (state, _) => for (key, entry) in state.ledger.all().to_list() {
-        (entity, date, id) = key
-        match kind {
-          "emptied" => _ = state.ledger.update(key, wrong => wrong.carried.clear())
-          "missing" => state.ledger.remove(key)
-          "no_such_change" => state.ledger.put((entity, date, "withdrawn"), entry)
-          "other_date" => state.ledger.put((entity, date.with_day(2), id), entry)
-          else => if entity == "b" { state.ledger.put(("x", date, id), entry) }
-        }
-      },
-    )
-
-    database.close()
+fn damage(kind: Damage, edit state: State, edit _tx: Tx) {
+  for (key, entry) in state.ledger.all().to_list() {
+    (entity, date, id) = key
+    match kind {
+      :emptied => _ = state.ledger.update(key, wrong => wrong.carried.clear())
+      :missing => state.ledger.remove(key)
+      :no_such_change => state.ledger.put((entity, date, "withdrawn"), entry)
+      :other_date => state.ledger.put((entity, date.with_day(2), id), entry)
+      :no_party => if entity == "b" { state.ledger.put(("x", date, id), entry) }
+    }
   }
 }
 
 test "a restart rebuilds a wrong ledger from the stored changes" {
   (kind, mended) = each(
-    ("emptied", "b c"),
-    ("missing", "a b c"),
-    ("no_such_change", "a b c"),
-    ("other_date", "a b c"),
-    ("no_party", "x"),
+    (Damage.emptied, "b c"),
+    (Damage.missing, "a b c"),
+    (Damage.no_such_change, "a b c"),
+    (Damage.other_date, "a b c"),
+    (Damage.no_party, "x"),
   )
 
-  scenarios.run(main_after_damage, settings: ["ANALYST_TOKENS=ann:{token}"], () => {
+  with_editable_store(damage, () => {
     ids = ["a", "b", "c", "x"]
     for id in ids { add_entity(id, [(2020, "10", "1")]) }
     _ = add_change(acquisition("2024-01-01", "b", "c"))
@@ -109,49 +99,34 @@ test "a restart rebuilds a wrong ledger from the stored changes" {
     before = ids.map(id => experience_of(id, "2025-01-01").body)
     kill()
     since = checkpoint()
-    start(["DAMAGE={kind}"])
+    start_after_edits([kind])
     expect carried("c", "2024-01-01") == "2020 30.00 3.00"
     expect ids.map(id => experience_of(id, "2025-01-01").body) == before
     expect rebuilds_logged(since) == mended.words().map(id => "entity={id} cause=startup")
   })
 }
 
-// With IMPORT set, this first edits the records as a route that's added later might: several at
-// once, and with no thought for the ledger.
-fn main_after_import() -> u8 {
-  if Env.get("IMPORT") is not none {
-    import_records() catch _ { return 1 }
-  }
-
-  main.main()
-}
-
-fn import_records() {
-  with saved_state.Store = database.open() {
-    database.change(rules.no_caller(), (state, _) => {
-      // Both changes take place two years later, so the first moves past where the second was.
-      for id in state.changes.all().keys() {
-        _ = state.changes.update(id, change => change.date = Date {
-          ..change.date,
-          year: change.date.year + 2,
-        })
-      }
-
-      _ = state.entities.update("a", entity => entity.own[2023] = Figures { payroll: 5, losses: 0 })
+// Moves every change some years later, and reports a's 2023. It edits the records as a route that's
+// added later might: several at once, and with no thought for the ledger.
+fn postpone_and_report(years: Int, edit state: State, edit _tx: Tx) {
+  for id in state.changes.all().keys() {
+    _ = state.changes.update(id, change => change.date = Date {
+      ..change.date,
+      year: change.date.year + years,
     })
-
-    database.close()
   }
+
+  _ = state.entities.update("a", entity => entity.own[2023] = Figures { payroll: 5, losses: 0 })
 }
 
 test "a write that only edits the records has its successors rebuilt for it" {
-  scenarios.run(main_after_import, settings: ["ANALYST_TOKENS=ann:{token}"], () => {
+  with_editable_store(postpone_and_report, () => {
     for id in ["a", "b", "c"] { add_entity(id, [(2020, "10", "1")]) }
     first = add_change(acquisition("2022-01-01", "a", "b"))
     _ = add_change(acquisition("2023-01-01", "b", "c"))
     kill()
     since = checkpoint()
-    start(["IMPORT=1"])
+    start_after_edits([2])  // So the first change moves past where the second was.
     expect carried("c", "2024-12-31") == "2020 10.00 1.00"
     expect carried("c", "2025-01-01") == "2020 30.00 3.00, 2023 5.00 0.00"
 

@@ -1,14 +1,13 @@
 // A start that has more to mend than any request could write, as after a release that changes how
 // experience is worked out.
+import json { Json }
 import time { Date }
-import server/rules
-import server/saved_state
-import server/scenarios { checkpoint, kill, start }
+import server/scenarios { checkpoint, kill }
 import ./experience { Figures, Year }
-import ./main
 import ./ownership { Change, Handover, PartialSale, Terms }
-import ./scenes { carried, rebuilds_logged, token }
-import ./state { database, Entity, State }
+import ./scenes { carried, rebuilds_logged }
+import ./state { Entity, State }
+import ./store_edits { start_after_edits, with_editable_store }
 
 with scenarios
 
@@ -43,42 +42,37 @@ fn History.add_to(self, edit state: State) {
   }
 }
 
-// The figures come last, so that these writes are all small.
-fn History.save_without_ledger(self) {
+// These save a history without its ledger. The figures come last, so that the writes are all small.
+type Step = add_records | clear_ledger | add_figures
+
+Step is Json
+
+fn History.take_step(self, step: Step, edit state: State) {
   most = Figures { payroll: 100_000_000_000, losses: 100_000_000_000 }
-  with saved_state.Store = database.open() {
-    database.change(rules.no_caller(), (state, _) => @add_to(edit state))
-    database.change(rules.no_caller(), (state, _) => state.ledger.clear())
-    database.change(rules.no_caller(), (state, _) => {
+  match step {
+    :add_records => @add_to(edit state)
+    :clear_ledger => state.ledger.clear()
+    :add_figures =>
       _ = state.entities.update("e0", entity => entity.own = Map.of(years, year => (year, most)))
-    })
-
-    database.close()
   }
-}
-
-// If UNBUILT names a history, this first saves it.
-fn main_after_saving() -> u8 {
-  if History.from_name(Env.get("UNBUILT") else "") is some(history) {
-    history.save_without_ledger() catch _ { return 1 }
-  }
-
-  main.main()
 }
 
 test "a start rebuilds and saves the whole ledger, however long or wide the history" {
   set_time_limit(5m)
   history = each(History.all)
   figure = history.last_buyer_gets
-  scenarios.run(main_after_saving, settings: ["ANALYST_TOKENS=ann:{token}"], () => {
-    // The first start rebuilds every entity, so the second has nothing to mend.
-    for (unbuilt, mended) in [(history.name, history.buyers + 1), ("none", 0)] {
-      kill()
-      since = checkpoint()
-      start(["UNBUILT={unbuilt}"])
-      expect carried("e{history.buyers}", "2200-01-01")
-        == years.map(year => "{year} {figure} {figure}").join(", ")
-      expect rebuilds_logged(since).count(line => line.ends_with("cause=startup")) == mended
-    }
-  })
+  with_editable_store<Step>(
+    (step, state, _) => history.take_step(step, edit state),
+    () => {
+      // The first start rebuilds every entity, so the second has nothing to mend.
+      for (steps, mended) in [(Step.all[..], history.buyers + 1), ([], 0)] {
+        kill()
+        since = checkpoint()
+        start_after_edits(steps)
+        expect carried("e{history.buyers}", "2200-01-01")
+          == years.map(year => "{year} {figure} {figure}").join(", ")
+        expect rebuilds_logged(since).count(line => line.ends_with("cause=startup")) == mended
+      }
+    },
+  )
 }
