@@ -47,6 +47,20 @@ test "changes are listed in pages, which may end part-way through a date" {
   })
 }
 
+test "paging misses a change that's moved before the pages that have been read" {
+  with_server(() => {
+    for id in ["a", "b", "c", "d"] { add_entity(id) }
+    _ = add_change(acquisition("2021-01-01", "a", "d"))
+    second = add_change(acquisition("2022-01-01", "b", "d"))
+    third = add_change(acquisition("2023-01-01", "c", "d"))
+    from = analyst().get("/changes?limit=1").text_at("next")
+    expect analyst().put("/changes/{third}", acquisition("2020-01-01", "c", "d")).status() == 200
+
+    rest = analyst().get("/changes?from={from}")
+    expect rest.int_at("changes.size") == 1 and rest.text_at("changes.0.id") == second
+  })
+}
+
 test "a malformed change is refused" {
   with_server(() => {
     for id in ["a", "b", "c"] { add_entity(id) }

@@ -2,16 +2,11 @@ import tasks
 import server/scenarios { Reply }
 import ./fern { add_fern_gale_and_ivy, end_of_2024, sale_of_all, sale_to_gale }
 import ./scenes {
-  acquisition, add_change, add_entity, analyst, carried, colleague, experience_of, listed_ids,
-  merger, new_start, partial_sale, with_last_year, with_server,
+  acquisition, add_change, add_entity, analyst, carried, colleague, experience_of, invalid_field,
+  listed_ids, merger, new_start, partial_sale, with_last_year, with_server,
 }
 
 with scenarios
-
-fn invalid_field(reply: Reply) -> Text {
-  expect reply.status() == 400
-  reply.text_at("field")
-}
 
 test "a sale whose seller keeps no share can't have a last year, whatever the year" {
   with_server(() => {

@@ -86,6 +86,12 @@ pub fn add_change(change: Str) -> Text {
   reply.text_at("id")
 }
 
+// Returns the field that a 400 names.
+pub fn invalid_field(reply: Reply) -> Text {
+  expect reply.status() == 400
+  reply.text_at("field")
+}
+
 pub fn listed_ids() -> List<Text> {
   page = analyst().get("/changes?limit=200")
   List.filled_by(page.int_at("changes.size"), at => page.text_at("changes.{at}.id"))

@@ -69,3 +69,19 @@ test "a correction has to make one acceptable, and can't leave it as it is" {
     }
   })
 }
+
+test "a late report may add to what a sale stranded, and correcting the sale passes it on" {
+  with_upgraded_server(() => {
+    add_entity("fern", [(2023, "500000", "90000")])
+    for id in ["gale", "ivy"] { add_entity(id) }
+    sale = sale_of_all("2024-10-15")
+    id = add_old_change(with_last_year(sale, "2023"))
+    expect report("fern", 2024, "700000", "400000").status() == 200
+    expect carried("fern", end_of_2024) == "2024 700000.00 400000.00"
+    expect carried("gale", end_of_2024) == "2023 250000.00 45000.00"
+
+    expect analyst().put("/changes/{id}", sale).status() == 200
+    expect carried("fern", end_of_2024) == ""
+    expect carried("gale", end_of_2024) == "2023 250000.00 45000.00, 2024 350000.00 200000.00"
+  })
+}
