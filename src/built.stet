@@ -1,15 +1,12 @@
 // What it means for the ledger to be built from the records. None of this runs.
 part proofs/built
 
-import server/store
-import ./carried { Entities, cents_into }
+import ./carried { cents_into }
 import ./experience { Measure, Year, cents }
 import ./ownership { Change, EntityId, Holdings, cents_of }
 import ./pending { Pending }
-import ./state { ChangeId, ChangeIndexes, Entry }
-import ./timeline { EntryKey, Ledger, next_entry, previous_entry }
-
-pub type Changes = store.Table<ChangeId, Change, store.InMemory, ChangeIndexes>
+import ./state { ChangeId, Changes, Entities, Entry, EntryKey, Ledger }
+import ./timeline { next_entry, previous_entry }
 
 // The ledger has the right entries for every stored change, and no others.
 pub spec fn is_built(entities: Entities, changes: Changes, ledger: Ledger) -> Bool {

@@ -1,13 +1,10 @@
 // Finds what an entity carries: what its latest change left it with, plus those of its own years
 // that no change has taken up yet.
 import time { Date }
-import server/store
 import ./experience { Experience, Measure, Year, cents }
 import ./ownership { EntityId, began_before }
-import ./state { Entity, State }
-import ./timeline { EntryKey, Ledger, entry_in_force, has_entry, previous_entry }
-
-pub type Entities = store.Table<EntityId, Entity>
+import ./state { Entities, EntryKey, Ledger, State }
+import ./timeline { entry_in_force, has_entry, previous_entry }
 
 // What an entity carries on a date, once that day's changes have taken effect.
 pub fn on_date(state: State, entity: EntityId, date: Date) -> Experience {

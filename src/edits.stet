@@ -1,9 +1,9 @@
 // Finds what one write did to the records that the ledger is built from.
 import server/store
-import ./carried { Entities, own_cents }
+import ./carried { own_cents }
 import ./experience { Experience, Measure, Year }
 import ./ownership { EntityId }
-import ./state { ChangeId, State }
+import ./state { ChangeId, Entities, State }
 
 // The changes that were recorded, corrected or withdrawn, and the own years that were reported,
 // replaced or removed.

@@ -8,8 +8,7 @@ import ./carried
 import ./experience { YearView }
 import ./ownership { EntityId, Terms }
 import ./queries
-import ./state { Entry, State }
-import ./timeline { EntryKey }
+import ./state { Entry, EntryKey, State }
 
 // A query is refused past these. README.md gives them. The largest answer is well within `limits`.
 const max_answer_bytes = 256 << 20
@@ -65,11 +64,9 @@ const ending = "]}"
 fn inheritance(state: State, key: EntryKey, entry: Entry) -> Inheritance? {
   (_, date, change) = key
   years = experience.view(try entry.inherited)
-
-  // A sale may have thousands of shares, so this mustn't copy the change.
-  (rule, predecessors) = state.changes.read(change, stored => {
+  (rule, predecessors) = state.read_change(change, stored => {
     (rule_name(stored.terms), stored.terms.predecessors().keys().sorted())
-  }) else panic("an entry's change is stored")
+  })
 
   Inheritance { change, date, rule, predecessors, years }
 }

@@ -4,8 +4,8 @@ import time { Date }
 import ./carried
 import ./experience { Experience, Year }
 import ./ownership { Change, EntityId, began_before }
-import ./state { ChangeId, State }
-import ./timeline { EntryKey }
+import ./state { ChangeId, EntryKey, State }
+import ./timeline
 
 // `changes` are in order of effect, and `own` has what the sources that matter reported.
 pub data History { changes: List<(ChangeId, Change)> = [], own: Map<EntityId, Experience> = Map() }
@@ -81,11 +81,9 @@ fn Search.go_forward(edit self, state: State, first: EntryKey?, as_of: Date) {
   }
 }
 
-// A sale that stops short of the first year leaves all the later ones alone too. Like `passes_on`,
-// this mustn't copy the change.
+// A sale that stops short of the first year leaves all the later ones alone too.
 fn Search.ignores(self, state: State, id: ChangeId) -> Bool {
-  state.changes.read(id, change => not change.applies_to(@first_year))
-    else panic("an entry's change is stored")
+  state.read_change(id, change => not change.applies_to(@first_year))
 }
 
 fn Search.finish(self, state: State) -> History {
@@ -98,12 +96,8 @@ fn Search.finish(self, state: State) -> History {
   }
 }
 
-fn stored(state: State, id: ChangeId) -> Change {
-  state.changes.get(id) else panic("an entry's change is stored")
-}
+fn stored(state: State, id: ChangeId) -> Change { state.read_change(id, change => change) }
 
-// This may be asked of each party to a change, so it mustn't copy the change and all its parties.
 fn passes_on(state: State, id: ChangeId, entity: EntityId) -> Bool {
-  state.changes.read(id, change => change.terms.takes_from(entity))
-    else panic("an entry's change is stored")
+  state.read_change(id, change => change.terms.takes_from(entity))
 }

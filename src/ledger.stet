@@ -3,16 +3,16 @@
 part replay, proofs/ledger
 
 import ./built {
-  Changes, Transfer, accounts_for, has_no_strays, is_built, is_current, is_current_but_for,
-  is_entry_for, is_recorded, starts_from,
+  Transfer, accounts_for, has_no_strays, is_built, is_current, is_current_but_for, is_entry_for,
+  is_recorded, starts_from,
 }
-import ./carried { Entities, cents_into, takes_up }
+import ./carried { cents_into, takes_up }
 import ./edits { Edits }
 import ./experience { Experience, Measure, Year }
 import ./ownership { Change, EntityId, Holdings, cents_of }
 import ./pending { Pending, Position }
-import ./state { ChangeId, Entry, State }
-import ./timeline { EntryKey, Ledger, has_entry, next_entry }
+import ./state { ChangeId, Changes, Entities, Entry, EntryKey, Ledger, State }
+import ./timeline { has_entry, next_entry }
 
 // Replays every change, and removes any entry that no change accounts for. Like `catch_up`, it
 // returns the entities whose entries it altered.

@@ -1,8 +1,7 @@
 // The changes that have yet to be replayed, in the order that they take effect.
 import sorted { SortedMap }
 import time { Date }
-import ./state { ChangeId }
-import ./timeline { EntryKey }
+import ./state { ChangeId, EntryKey }
 
 pub type Position = (Date, ChangeId)
 

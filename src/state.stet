@@ -2,7 +2,7 @@
 import time { Date }
 import server/saved_state { Tx }
 import server/store
-import ./built { Changes, is_built }
+import ./built { is_built }
 import ./experience { Experience, Year }
 import ./ownership { Change, EntityId, SaleKey, began_before }
 import ./rebuilds
@@ -41,24 +41,33 @@ pub ChangeIndexes is store.Indexes<ChangeId, Change> {
 // `carried` is all that it had just afterward.
 pub data Entry { inherited: Experience?, carried: Experience }
 
+pub type EntryKey = (EntityId, Date, ChangeId)
+
+pub type Entities = store.Table<EntityId, Entity>
+pub type Changes = store.Table<ChangeId, Change, store.InMemory, ChangeIndexes>
+pub type Ledger = store.Table<EntryKey, Entry>
+
 const max_entities = 500_000
 
 pub type State {
-  pub entities: store.Table<EntityId, Entity> = store.Table(max_rows: max_entities),
-  pub changes: store.Table<ChangeId, Change, store.InMemory, ChangeIndexes> = store.Table(),
+  pub entities: Entities = store.Table(max_rows: max_entities),
+  pub changes: Changes = store.Table(),
   // ledger.stet works this out from the other two tables. It's saved all the same, since a server
   // that starts on a full disk can't edit even an unsaved table, and should still answer queries.
-  pub ledger: store.Table<(EntityId, Date, ChangeId), Entry> = store.Table(),
+  pub ledger: Ledger = store.Table(),
 }
 
 pub State is store.Tables
 
 pub const database = saved_state.Database<State>.new()
 
-// This is asked once for each party to a change, so it mustn't copy the change and all its parties.
-pub fn State.date_of(self, id: ChangeId) -> Date {
-  @changes.read(id, change => change.date) else panic("the id is that of a stored change")
+// Reads part of the change that an entry or an index refers to. A change may have thousands of
+// parties, and be asked about once for each, so this doesn't copy it.
+pub fn State.read_change<T: Owned>(self, id: ChangeId, part: fn(Change) -> T) -> T {
+  @changes.read(id, part) else panic("the id is that of a stored change")
 }
+
+pub fn State.date_of(self, id: ChangeId) -> Date { @read_change(id, change => change.date) }
 
 // The date on which an entity ends, which may be in the future.
 pub fn State.end_of(self, id: EntityId) -> Date? {

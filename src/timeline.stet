@@ -6,10 +6,7 @@
 import time { Date }
 import server/store
 import ./ownership { EntityId }
-import ./state { ChangeId, Entry }
-
-pub type EntryKey = (EntityId, Date, ChangeId)
-pub type Ledger = store.Table<EntryKey, Entry>
+import ./state { EntryKey, Ledger }
 
 pub data Neighbors { previous: EntryKey?, next: EntryKey? }
 
