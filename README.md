@@ -144,6 +144,6 @@ The proofs don't promise that a request succeeds, and they trust the store to ke
 
 ## The code
 
-src/state.stet has the stored data and the rules on every write, and the `_routes` files have the API. src/refusals.stet says why a write is refused, and src/queries.stet runs a query under its limits. src/transfer.stet has what each rule does, and src/carried.stet finds what an entity carries. At the end of a write, src/edits.stet finds what it changed, and src/ledger.stet replays the changes that this affects. src/built.stet defines a right ledger, and src/proofs/ has the lemmas.
+src/state.stet has the stored data, src/state_rules.stet has the rules on every write, and the `_routes` files have the API. src/refusals.stet says why a write is refused, and src/queries.stet runs a query under its limits. src/transfer.stet has what each rule does, and src/carried.stet finds what an entity carries. At the end of a write, src/edits.stet finds what it changed, and src/ledger.stet replays the changes that this affects. src/built.stet defines a right ledger, and src/proofs/ has the lemmas.
 
 src/lineage.stet answers for sources and holders. src/history.stet finds the changes that a query depends on, and src/spread.stet replays them for one figure at a time. src/pool.stet has the rule for drawing cents, and src/trails.stet keeps track of `through`.

@@ -2,9 +2,10 @@
 import error
 import json
 import server/http { Request, Response }
+import ./conflicts { repeats_none }
 import ./experience { Year }
 import ./ownership { Change, EntityId }
-import ./state { ChangeId, State, repeats_none }
+import ./state { ChangeId, State }
 
 // Fails with 400 for a bad date or last year. The types can't refuse these, since saved changes may
 // have them. Call this inside the write, so that a repeated idempotency key gets its first reply.
@@ -26,7 +27,7 @@ pub fn check_change(state: State, id: ChangeId, change: Change) {
   claim if succeeds { repeats_none(state.changes, id, change) }
 
   for entity in change.terms.parties() { check(state, entity) }
-  if state.repeated_by(id, change) is some(other) {
+  if conflicts.repeated_sale(state.changes, id, change) is some(other) {
     :partial_sale(sale) = change.terms else panic("only a sale repeats another")
     fail error.with_sentence(
       error.conflict(code: "duplicate_change"),
@@ -39,7 +40,7 @@ pub fn check_change(state: State, id: ChangeId, change: Change) {
 // Call this after an edit. It fails with 409, which discards the edit, if the entity's records
 // are now in conflict.
 pub fn check(state: State, entity: EntityId) {
-  conflict = state.conflict(entity) else return
+  conflict = conflicts.of_entity(state, entity) else return
   fail match conflict {
     :unknown_entity => error.with_sentence(
       error.conflict(code: "unknown_entity"),

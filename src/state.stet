@@ -1,10 +1,13 @@
-// The stored data, and the rules that every change to it has to follow.
+// The stored data. state_rules.stet has the rules that every write to it has to follow.
+part state_rules
+
 import time { Date }
 import server/saved_state { Tx }
 import server/store
 import ./built { is_built }
-import ./experience { Experience, Year }
-import ./ownership { Change, EntityId, SaleKey, began_before }
+import ./conflicts { repeats_none }
+import ./experience { Experience }
+import ./ownership { Change, EntityId, SaleKey }
 import ./rebuilds
 
 pub type Name = Text
@@ -72,99 +75,4 @@ pub fn State.date_of(self, id: ChangeId) -> Date { @read_change(id, change => ch
 // The date on which an entity ends, which may be in the future.
 pub fn State.end_of(self, id: EntityId) -> Date? {
   @date_of(try @changes.all_with_key(it => it.ended, id).keys().first())
-}
-
-// The first stored sale that this change repeats, other than the one with its own id.
-pub fn State.repeated_by(self, id: ChangeId, change: Change) -> ChangeId? {
-  claim (result is none) == repeats_none(@changes, id, change)
-  claim if result is some(other) {
-    other != id and @changes.row(other) is some(stored) and change.repeats(stored)
-  }
-
-  prove every other: ChangeId {
-    if @changes.row(other) is some(stored) and change.repeats(stored) {
-      change.sale_key() is not none and change.sale_key() == stored.sale_key()
-    }
-  } by {
-    if @changes.row(other) is some(stored) { ownership.repeats_share_a_key(change, stored) }
-  }
-
-  alike = @changes.all_with_key(it => it.sale, try change.sale_key()).to_list()
-  alike.first_where(((other, stored)) => other != id and change.is_same_sale(stored))?.0
-}
-
-// A way in which the records about one entity contradict each other.
-pub type Conflict = unknown_entity | change_after_end(ends_on: Date) | year_after_end(ends_on: Date)
-
-// An entity's end has to come after its other changes and the start of its own years. Otherwise it
-// would be sold twice, or be left with experience that no successor gets.
-pub fn State.conflict(self, id: EntityId) -> Conflict? {
-  entity = @entities.get(id) else return :unknown_entity
-  latest = @changes.all_by(it => it.party).under(id).reversed().limit(1).keys()
-  for ending in @changes.all_with_key(it => it.ended, id).keys() {
-    ends_on = @date_of(ending)
-    if not latest.has(ending) { return :change_after_end(ends_on) }
-    if entity.own.any((year, _) => not began_before(year, ends_on)) {
-      return :year_after_end(ends_on)
-    }
-  }
-
-  none
-}
-
-spec fn is_in_range(date: Date) -> Bool {
-  Date { year: 1900, month: 1, day: 1 } <= date <= Date { year: 2199, month: 12, day: 31 }
-}
-
-// Whether no other stored change is the same sale.
-pub spec fn repeats_none(changes: Changes, id: ChangeId, change: Change) -> Bool {
-  every other: ChangeId {
-    if other != id and changes.row(other) is some(stored) { not change.repeats(stored) }
-  }
-}
-
-// Whether each change that a write recorded or corrected passes the test.
-spec fn every_saved(before: State, after: State, test: fn(ChangeId, Change) -> Bool) -> Bool {
-  every id: ChangeId {
-    if after.changes.row(id) is some(change)
-        and not identical(before.changes.row(id), some(change)) {
-      test(id, change)
-    }
-  }
-}
-
-pub State is saved_state.Stored {
-  fn add_to_change(before: State, edit after: State, edit tx: Tx) {
-    rebuilds.after_write(before, edit after, edit tx)
-  }
-
-  fn rules(before: State, after: State, edit tx: Tx) {
-    State { entities, changes, ledger } = after
-
-    entities_fit = entities.all_changes(before.entities, (id, _, _) => after.conflict(id) is none)
-    tx.guard_rule("an entity is never removed, and has no year after its end", entities_fit)
-
-    changes_fit = changes.all_changes(before.changes, (_, _, saved) => {
-      change = saved else return true
-      change.terms.parties().all(id => after.conflict(id) is none)
-    })
-
-    tx.guard_rule("a change's entities are registered, and do nothing after they end", changes_fit)
-
-    // These are proved of what every route saves. An older release's changes may break them.
-    if not tx.skips_proof {
-      proved require every_saved(before, after, (_, change) => is_in_range(change.date))
-      proved require every_saved(before, after, (_, change) => change.terms.strands_nothing())
-      proved require every_saved(before, after, (id, change) => repeats_none(changes, id, change))
-    }
-
-    // No write leaves any successor's experience stale. This is proved of every route and never
-    // runs, since it would cost as much as the rebuild. `rebuilds.at_startup` makes it true at
-    // first.
-    if not tx.skips_proof {
-      proved require if is_built(before.entities, before.changes, before.ledger) {
-        is_built(entities, changes, ledger)
-      }
-    }
-  }
 }

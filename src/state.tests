@@ -1,4 +1,5 @@
 // The routes refuse these edits first, so nothing else would notice if `State.rules` let them by.
+import ./experience { Year }
 import ./ownership { Handover }
 import ./samples { of_years }
 
