@@ -1,16 +1,15 @@
 // The routes for ownership changes.
-import codec
 import error
 import format { Flat }
 import json { Json }
-import sha256
 import time { Date }
 import server/http { Request, Response, SignedIn }
 import server/verbs { Verbs }
+import ./change_view { ChangeView, version, view }
 import ./ownership { Change, Terms }
 import ./paging { PageQuery }
 import ./refusals
-import ./state { database, State }
+import ./state { database }
 
 pub fn add_routes(edit router: http.Router<Text>) {
   router.read("GET /changes", list)
@@ -20,29 +19,8 @@ pub fn add_routes(edit router: http.Router<Text>) {
   router.write("DELETE /changes/:id", withdraw)
 }
 
-data ChangeView is Json { id: Text, date: Date, terms: Flat<Terms> }
-
-fn view(id: Str, change: Change) -> ChangeView {
-  ChangeView { id, date: change.date, terms: Flat(change.terms) }
-}
-
-// An ETag is a hash of the change as it's shown, so nothing is saved for it.
-fn version(id: Str, change: Change) -> http.Version {
-  http.Version { tag: codec.hex(sha256.sha256(json.encode(view(id, change)))) }
-}
-
 fn reply(status: http.Success, id: Str, change: Change) -> Response {
   http.json_of(status, view(id, change)).header("etag", version(id, change).etag())
-}
-
-// Fails with 404 if there's no such change, or with 412 if it isn't the version that the request
-// asks for. Call this inside the write, so that no other can come between them.
-fn check_version(state: State, request: Request, id: Str) {
-  stored = error.found(state.changes.get(id))
-  if request.header("if-match") is not none
-      and request.check_preconditions(version(id, stored)) is :precondition_failed {
-    fail error.new(412, "this change is no longer as it was read", code: "precondition_failed")
-  }
 }
 
 data ChangePage { changes: List<ChangeView>, next: Text? }
@@ -65,10 +43,8 @@ data ChangeBody is Json { date: Date, terms: Flat<Terms> }
 fn record(caller: SignedIn<Text>, request: Request, body: ChangeBody) -> Response {
   change = Change { date: body.date, terms: body.terms.value }
   database.write(request, caller, (state, tx) => {
-    refusals.check_fields(change)
     id = tx.new_id()
-    state.changes.insert(id, change)
-    refusals.check_change(state, id, change)
+    refusals.save_or_refuse(edit state, request, :record, id, change)
     reply(201, id, change)
   })
 }
@@ -76,19 +52,15 @@ fn record(caller: SignedIn<Text>, request: Request, body: ChangeBody) -> Respons
 fn correct(caller: SignedIn<Text>, request: Request, id: Str, body: ChangeBody) -> Response {
   change = Change { date: body.date, terms: body.terms.value }
   database.write(request, caller, (state, _) => {
-    refusals.check_fields(change)
-    check_version(state, request, id)
-    state.changes.put(id, change)
-    refusals.check_change(state, id, change)
+    refusals.save_or_refuse(edit state, request, :correct, id, change)
     reply(200, id, change)
   })
 }
 
-// Corrects a change that should never have been recorded. Removing one can't cause a conflict.
+// Corrects a change that should never have been recorded.
 fn withdraw(caller: SignedIn<Text>, request: Request, id: Str) -> Response {
   database.write(request, caller, (state, _) => {
-    check_version(state, request, id)
-    state.changes.remove(id)
+    refusals.withdraw_or_refuse(edit state, request, id)
     http.empty(204)
   })
 }

@@ -3,19 +3,31 @@ import time { Date }
 import ./ownership { Change, EntityId, began_before }
 import ./state { ChangeId, Changes, State }
 
-// A way in which the records about one entity contradict each other.
-pub type Conflict = unknown_entity | change_after_end(ends_on: Date) | year_after_end(ends_on: Date)
+// Each name is also the `error` that a client is sent.
+pub type Kind = unknown_entity | change_after_end | year_after_end | duplicate_change
+
+// A way in which the records about one entity contradict each other. It has the day that the entity
+// ends, or the sale that's repeated, if that's what it's about.
+pub data Conflict {
+  kind: Kind,
+  entity: EntityId,
+  ends_on: Date? = none,
+  repeated: ChangeId? = none,
+}
 
 // An entity's end has to come after its other changes and the start of its own years. Otherwise it
 // would be sold twice, or be left with experience that no successor gets.
 pub fn of_entity(state: State, id: EntityId) -> Conflict? {
-  entity = state.entities.get(id) else return :unknown_entity
+  entity = state.entities.get(id) else return Conflict { kind: :unknown_entity, entity: id }
   latest = state.changes.all_by(it => it.party).under(id).reversed().limit(1).keys()
   for ending in state.changes.all_with_key(it => it.ended, id).keys() {
     ends_on = state.date_of(ending)
-    if not latest.has(ending) { return :change_after_end(ends_on) }
+    if not latest.has(ending) {
+      return Conflict { kind: :change_after_end, entity: id, ends_on }
+    }
+
     if entity.own.any((year, _) => not began_before(year, ends_on)) {
-      return :year_after_end(ends_on)
+      return Conflict { kind: :year_after_end, entity: id, ends_on }
     }
   }
 

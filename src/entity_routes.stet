@@ -66,8 +66,7 @@ fn report_year(
   database.write(request, caller, (state, _) => {
     var entity = error.found(state.entities.get(id))
     entity.own[year] = Figures { payroll: body.payroll, losses: body.losses }
-    state.entities.put(id, entity)
-    refusals.check(state, id)
+    refusals.report_or_refuse(edit state, id, entity)
     http.json_of(200, view(id, entity))
   })
 }

@@ -1,15 +1,56 @@
-// Refuses a write that would make the records wrong, and says where.
+// Why a write is refused, and in what order. A route makes its edit through these functions, which
+// fail to refuse it, and that discards the edit. They run inside the write, so no other write can
+// come between a check and its edit, and a repeated idempotency key gets its first reply.
 import error
 import json
 import server/http { Request, Response }
-import ./conflicts { repeats_none }
+import ./change_view
+import ./conflicts { Conflict, repeats_none }
 import ./experience { Year }
 import ./ownership { Change, EntityId }
-import ./state { ChangeId, State }
+import ./state { ChangeId, Entity, State }
 
-// Fails with 400 for a bad date or last year. The types can't refuse these, since saved changes may
-// have them. Call this inside the write, so that a repeated idempotency key gets its first reply.
-pub fn check_fields(change: Change) {
+// Whether a change is saved under a new id, or replaces the one that has its id.
+pub type Purpose = record | correct
+
+// The first reason that applies is the one that's given. A body that doesn't fit the types in
+// ownership.stet has already got 400.
+pub fn save_or_refuse(
+  edit state: State,
+  request: Request,
+  purpose: Purpose,
+  id: ChangeId,
+  change: Change,
+) {
+  claim if succeeds { repeats_none(state.changes, id, change) }
+
+  refuse_bad_fields(change)  // 400
+  match purpose {
+    :record => state.changes.insert(id, change)
+    :correct => {
+      refuse_missing_or_altered(state, request, id)  // 404, and then 412
+      state.changes.put(id, change)
+    }
+  }
+
+  for entity in change.terms.parties() { refuse_conflict(state, entity) }  // 409
+  refuse_duplicate(state, id, change)                                      // 409
+}
+
+// Removing a change can't cause a conflict.
+pub fn withdraw_or_refuse(edit state: State, request: Request, id: Str) {
+  refuse_missing_or_altered(state, request, id)
+  state.changes.remove(id)
+}
+
+// Saves an entity that has reported a year, which may be after its end.
+pub fn report_or_refuse(edit state: State, id: EntityId, entity: Entity) {
+  state.entities.put(id, entity)
+  refuse_conflict(state, id)
+}
+
+// The types can't refuse these, since changes that an older release saved may have them.
+fn refuse_bad_fields(change: Change) {
   if Year.of(change.date.year) is none {
     fail error.with_field(error.bad_request("must be from 1900-01-01 to 2199-12-31"), "date")
   }
@@ -21,43 +62,39 @@ pub fn check_fields(change: Change) {
   }
 }
 
-// Call this after a change is recorded or corrected. It fails with 409 as `check` does for any of
-// its parties, or else if it repeats another sale.
-pub fn check_change(state: State, id: ChangeId, change: Change) {
-  claim if succeeds { repeats_none(state.changes, id, change) }
-
-  for entity in change.terms.parties() { check(state, entity) }
-  if conflicts.repeated_sale(state.changes, id, change) is some(other) {
-    :partial_sale(sale) = change.terms else panic("only a sale repeats another")
-    fail error.with_sentence(
-      error.conflict(code: "duplicate_change"),
-      "this entity already has a sale with the same date and shares",
-      [("entity", sale.predecessor), ("change", other)],
-    )
+fn refuse_missing_or_altered(state: State, request: Request, id: Str) {
+  stored = error.found(state.changes.get(id))
+  if request.header("if-match") is not none
+      and request.check_preconditions(change_view.version(id, stored)) is :precondition_failed {
+    fail error.new(412, "this change is no longer as it was read", code: "precondition_failed")
   }
 }
 
-// Call this after an edit. It fails with 409, which discards the edit, if the entity's records
-// are now in conflict.
-pub fn check(state: State, entity: EntityId) {
-  conflict = conflicts.of_entity(state, entity) else return
-  fail match conflict {
-    :unknown_entity => error.with_sentence(
-      error.conflict(code: "unknown_entity"),
-      "this entity isn't registered",
-      [("entity", entity)],
-    )
-    :change_after_end(ends_on) => error.with_sentence(
-      error.conflict(code: "change_after_end"),
-      "this entity would take part in a change after the one that ends it",
-      [("entity", entity), ("ends_on", "{ends_on}")],
-    )
-    :year_after_end(ends_on) => error.with_sentence(
-      error.conflict(code: "year_after_end"),
-      "this entity would have figures for a year that begins after it ends",
-      [("entity", entity), ("ends_on", "{ends_on}")],
-    )
+fn refuse_conflict(state: State, entity: EntityId) {
+  if conflicts.of_entity(state, entity) is some(conflict) { fail error_for(conflict) }
+}
+
+fn refuse_duplicate(state: State, id: ChangeId, change: Change) {
+  claim if succeeds { repeats_none(state.changes, id, change) }
+
+  :partial_sale(sale) = change.terms else return
+  if conflicts.repeated_sale(state.changes, id, change) is some(other) {
+    fail error_for(Conflict { kind: :duplicate_change, entity: sale.predecessor, repeated: other })
   }
+}
+
+fn error_for(conflict: Conflict) -> error.Error {
+  var values: List<(Text, Text)> = [("entity", conflict.entity)]
+  if conflict.ends_on is some(date) { values.push(("ends_on", "{date}")) }
+  if conflict.repeated is some(id) { values.push(("change", id)) }
+  error.with_sentence(error.conflict(code: "{conflict.kind}"), explanation(conflict.kind), values)
+}
+
+table explanation(kind: conflicts.Kind) -> Literal {
+  :unknown_entity   => "this entity isn't registered"
+  :change_after_end => "this entity would take part in a change after the one that ends it"
+  :year_after_end   => "this entity would have figures for a year that begins after it ends"
+  :duplicate_change => "this entity already has a sale with the same date and shares"
 }
 
 // Makes the response for any failure. It's the library's usual one, plus the values from a 409.
