@@ -1,6 +1,7 @@
 // Searches the records for two that contradict each other, or for a sale that's there twice.
 import time { Date }
 import ./ownership { Change, EntityId, began_before }
+import ./sale_key
 import ./state { ChangeId, Changes, State }
 
 // Each name is also the `error` that a client is sent.
@@ -50,12 +51,12 @@ pub fn repeated_sale(changes: Changes, id: ChangeId, change: Change) -> ChangeId
 
   prove every other: ChangeId {
     if changes.row(other) is some(stored) and change.repeats(stored) {
-      change.sale_key() is not none and change.sale_key() == stored.sale_key()
+      sale_key.of(change) is not none and sale_key.of(change) == sale_key.of(stored)
     }
   } by {
-    if changes.row(other) is some(stored) { ownership.repeats_share_a_key(change, stored) }
+    if changes.row(other) is some(stored) { sale_key.repeats_share_a_key(change, stored) }
   }
 
-  alike = changes.all_with_key(it => it.sale, try change.sale_key()).to_list()
-  alike.first_where(((other, stored)) => other != id and change.is_same_sale(stored))?.0
+  alike = changes.all_with_key(it => it.sale, try sale_key.of(change)).to_list()
+  alike.first_where(((other, stored)) => other != id and change.compute_repeats(stored))?.0
 }

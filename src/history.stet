@@ -99,5 +99,5 @@ fn Search.finish(self, state: State) -> History {
 fn stored(state: State, id: ChangeId) -> Change { state.read_change(id, change => change) }
 
 fn passes_on(state: State, id: ChangeId, entity: EntityId) -> Bool {
-  state.read_change(id, change => change.terms.takes_from(entity))
+  state.read_change(id, change => change.terms.compute_is_predecessor(entity))
 }

@@ -36,7 +36,8 @@ pub fn rebuild_all(edit state: State) -> Set<EntityId> {
 fn is_accounted_for(changes: Changes, key: EntryKey) -> Bool {
   claim result == accounts_for(changes, key)
 
-  changes.read(key.2, change => change.date == key.1 and change.terms.involves(key.0)) else false
+  changes.read(key.2, change => change.date == key.1 and change.terms.compute_is_party(key.0))
+    else false
 }
 
 // Brings the ledger up to date with the edits that were made to the records since `before`.

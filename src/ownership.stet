@@ -1,9 +1,11 @@
 // The ways in which a business can change hands, and who takes part in each.
+//
+// A spec function never runs. Where the server needs its answer, a function of the same name with
+// `compute_` in front is proved to give it.
 part transfer, proofs/ownership
 
 import json { Json }
 import maps
-import siphash
 import time { Date }
 import ./experience { Experience, Measure, Year, cents, is_share }
 
@@ -54,6 +56,16 @@ pub spec fn Terms.is_predecessor(self, entity: EntityId) -> Bool {
   }
 }
 
+pub fn Terms.compute_is_predecessor(self, entity: EntityId) -> Bool {
+  claim result == @is_predecessor(entity)
+
+  match self {
+    :acquisition(handover) | :new_start(handover) => entity == handover.predecessor
+    :merger(merger) => merger.predecessors.has(entity)
+    :partial_sale(sale) => entity == sale.predecessor
+  }
+}
+
 pub spec fn Terms.is_successor(self, entity: EntityId) -> Bool {
   match self {
     :acquisition(handover) | :new_start(handover) => entity == handover.successor
@@ -64,6 +76,18 @@ pub spec fn Terms.is_successor(self, entity: EntityId) -> Bool {
 
 pub spec fn Terms.is_party(self, entity: EntityId) -> Bool {
   @is_predecessor(entity) or @is_successor(entity)
+}
+
+// This is quick however many parties there are, unlike looking in `parties()`.
+pub fn Terms.compute_is_party(self, entity: EntityId) -> Bool {
+  claim result == @is_party(entity)
+
+  match self {
+    :acquisition(handover) | :new_start(handover) =>
+      entity == handover.predecessor or entity == handover.successor
+    :merger(merger) => merger.predecessors.has(entity) or entity == merger.successor
+    :partial_sale(sale) => entity == sale.predecessor or sale.shares.has(entity)
+  }
 }
 
 // Whether it's a sale that stops short of this year.
@@ -85,6 +109,16 @@ pub spec fn Change.repeats(self, other: Change) -> Bool {
     and other.terms is :partial_sale(other_sale)
     and sale.predecessor == other_sale.predecessor
     and every entity: EntityId { sale.shares.get(entity) == other_sale.shares.get(entity) }
+}
+
+pub fn Change.compute_repeats(self, other: Change) -> Bool {
+  claim result == @repeats(other)
+
+  @date == other.date
+    and @terms is :partial_sale(sale)
+    and other.terms is :partial_sale(other_sale)
+    and sale.predecessor == other_sale.predecessor
+    and sale.shares == other_sale.shares
 }
 
 pub fn Terms.predecessors(self) -> Set<EntityId> {
@@ -113,29 +147,6 @@ pub fn Terms.parties(self) -> Set<EntityId> {
   @predecessors().union(@successors())
 }
 
-// Whether it's one of the parties. This is quick however many they are.
-pub fn Terms.involves(self, entity: EntityId) -> Bool {
-  claim result == @is_party(entity)
-
-  match self {
-    :acquisition(handover) | :new_start(handover) =>
-      entity == handover.predecessor or entity == handover.successor
-    :merger(merger) => merger.predecessors.has(entity) or entity == merger.successor
-    :partial_sale(sale) => entity == sale.predecessor or sale.shares.has(entity)
-  }
-}
-
-// Whether it's one of the predecessors. This is quick too.
-pub fn Terms.takes_from(self, entity: EntityId) -> Bool {
-  claim result == @is_predecessor(entity)
-
-  match self {
-    :acquisition(handover) | :new_start(handover) => entity == handover.predecessor
-    :merger(merger) => merger.predecessors.has(entity)
-    :partial_sale(sale) => entity == sale.predecessor
-  }
-}
-
 // The predecessors that don't stay in business.
 pub fn Terms.ended(self) -> Set<EntityId> { @predecessors().difference(@successors()) }
 
@@ -149,37 +160,6 @@ pub fn Change.applies_to(self, year: Year) -> Bool {
   claim result == (began_before(year, @date) and not @terms.leaves_alone(year))
 
   began_before(year, @date) and year <= (@terms.last_year() else year)
-}
-
-pub fn Change.is_same_sale(self, other: Change) -> Bool {
-  claim result == @repeats(other)
-
-  @date == other.date
-    and @terms is :partial_sale(sale)
-    and other.terms is :partial_sale(other_sale)
-    and sale.predecessor == other_sale.predecessor
-    and sale.shares == other_sale.shares
-}
-
-// A sale's seller and date, and a hash of its shares, which may be too many for an index's key.
-pub type SaleKey = (EntityId, Date, Int)
-
-// A sale has the same key as any that repeats it, and seldom the same as another.
-pub fn Change.sale_key(self) -> SaleKey? {
-  claim never panics
-  claim terminates
-
-  :partial_sale(sale) = @terms else return none
-  (sale.predecessor, @date, sale.shares.entry_list().sum(entry => hash_of_share(entry)))
-}
-
-// It has 30 bits, so that a sale's can be added up.
-fn hash_of_share(entry: MapEntry<EntityId, Share>) -> Int {
-  claim never panics
-  claim terminates
-  claim 0 <= result < 1 << 30
-
-  Int(siphash.siphash13([0; 16], u64(entry.value.units), entry.key) >> 34)
 }
 
 // A change takes effect as its day starts, so one on 1 January leaves that year alone.

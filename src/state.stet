@@ -7,8 +7,9 @@ import server/store
 import ./built { is_built }
 import ./conflicts { repeats_none }
 import ./experience { Experience }
-import ./ownership { Change, EntityId, SaleKey }
+import ./ownership { Change, EntityId }
 import ./rebuilds
+import ./sale_key { SaleKey }
 
 pub type Name = Text
   where not it.is_blank() and it.char_count() <= 200, "must have 1 to 200 characters"
@@ -31,12 +32,12 @@ pub data ChangeIndexes {
 
 pub ChangeIndexes is store.Indexes<ChangeId, Change> {
   fn add_keys(edit self, id: ChangeId, change: Change) {
-    claim if change.sale_key() is some(key) { @sale.has(key) }
+    claim if sale_key.of(change) is some(key) { @sale.has(key) }
 
     @order.add((change.date, id))
     for entity in change.terms.parties() { @party.add((entity, change.date, id)) }
     for entity in change.terms.ended() { @ended.add(entity) }
-    if change.sale_key() is some(key) { @sale.add(key) }
+    if sale_key.of(change) is some(key) { @sale.add(key) }
   }
 }
 

@@ -74,15 +74,3 @@ pub proof fn nothing_moves(
   claim cents_of(inherited, entity, year, measure) == 0
   claim cents_of(after, entity, year, measure) == cents_of(before, entity, year, measure)
 }
-
-pub proof fn repeats_share_a_key(change: Change, other: Change) {
-  claim if change.repeats(other) {
-    change.sale_key() is not none and change.sale_key() == other.sale_key()
-  }
-
-  if change.repeats(other)
-      and change.terms is :partial_sale(sale)
-      and other.terms is :partial_sale(same) {
-    permutation_of_equal_maps(sale.shares, same.shares)
-  }
-}
