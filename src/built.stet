@@ -111,7 +111,7 @@ pub proof fn later_years_stay_put(
     is_left_alone(entities, ledger, key, year, measure)
   }
 
-  if changes.row(key.2) is some(change) and change.terms.leaves_alone(year) {
+  if changes.row(key.2) is some(change) and change.terms.stops_short_of(year) {
     entry_is_left_alone(entities, ledger, key.2, change, key.0, year, measure)
   }
 }

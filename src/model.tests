@@ -63,7 +63,7 @@ pub fn Recorded.repeats(self, other: Recorded) -> Bool {
     and shares.all(share => other_shares.has(share))
 }
 
-// A last year only narrows a sale.
+// Whether the year is after a sale's last, or hadn't begun by the change's day.
 pub fn Recorded.leaves_alone(self, year: Year) -> Bool {
   if @deal is :partial_sale(_, _, some(last_year)) and year > last_year { return true }
   year > @day.last_year_passed_on

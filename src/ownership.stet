@@ -90,15 +90,15 @@ pub fn Terms.compute_is_party(self, entity: EntityId) -> Bool {
   }
 }
 
-// Whether it's a sale that stops short of this year.
-pub spec fn Terms.leaves_alone(self, year: Year) -> Bool {
+// Whether it's a sale that has a last year, and this year is after that.
+pub spec fn Terms.stops_short_of(self, year: Year) -> Bool {
   self is :partial_sale(sale) and sale.last_year is some(last_year) and year > last_year
 }
 
 // Whether each predecessor either stays in business or gives up every year.
 pub spec fn Terms.strands_nothing(self) -> Bool {
   every entity: EntityId, year: Year {
-    if @is_predecessor(entity) and not @is_successor(entity) { not @leaves_alone(year) }
+    if @is_predecessor(entity) and not @is_successor(entity) { not @stops_short_of(year) }
   }
 }
 
@@ -157,7 +157,7 @@ fn Terms.last_year(self) -> Year? {
 
 // Whether it moves, divides or drops what its predecessors carry for this year.
 pub fn Change.applies_to(self, year: Year) -> Bool {
-  claim result == (began_before(year, @date) and not @terms.leaves_alone(year))
+  claim result == (began_before(year, @date) and not @terms.stops_short_of(year))
 
   began_before(year, @date) and year <= (@terms.last_year() else year)
 }

@@ -17,8 +17,8 @@ pub fn Terms.transfer(self, edit carried: Holdings) -> Holdings {
   claim @is_obeyed(old carried, carried, result)
 
   spec before = carried
-  inherited = @inheritances(withdraw(edit carried, @predecessors(), @last_year()))
-  deposit(edit carried, inherited)
+  inherited = @inheritances(@take_from_predecessors(edit carried))
+  give(edit carried, inherited)
   prove every entity: EntityId { inherited.has(entity) == @is_successor(entity) }
   prove every year: Year, measure: Measure {
     @follows_rule(inherited, @cents_of_predecessors(before, year, measure), year, measure)
@@ -44,7 +44,7 @@ pub spec fn Terms.is_obeyed(self, before: Holdings, after: Holdings, inherited: 
     }
 }
 
-// A predecessor keeps only its stated share and the years that a sale leaves alone, and a successor
+// A predecessor keeps only its stated share and the years after a sale's last, and a successor
 // adds to what it had.
 spec fn Terms.adds_to_the_kept(
   self,
@@ -55,10 +55,21 @@ spec fn Terms.adds_to_the_kept(
   measure: Measure,
 ) -> Bool {
   every entity: EntityId {
-    spec gives_up = @is_predecessor(entity) and not @leaves_alone(year)
-    spec kept = if gives_up { 0 } else { cents_of(before, entity, year, measure) }
-    cents_of(after, entity, year, measure) == kept + cents_of(inherited, entity, year, measure)
+    cents_of(after, entity, year, measure)
+      == @cents_kept(before, entity, year, measure) + cents_of(inherited, entity, year, measure)
   }
+}
+
+// What an entity doesn't give up. A seller gives up the share that it keeps, and inherits it back.
+spec fn Terms.cents_kept(
+  self,
+  before: Holdings,
+  entity: EntityId,
+  year: Year,
+  measure: Measure,
+) -> Int {
+  gives_up = @is_predecessor(entity) and not @stops_short_of(year)
+  if gives_up { 0 } else { cents_of(before, entity, year, measure) }
 }
 
 // Nothing is counted twice, and nothing is lost but the experience of a business that closed.
@@ -80,7 +91,7 @@ spec fn Terms.cents_of_predecessors(self, holdings: Holdings, year: Year, measur
       cents_of(holdings, handover.predecessor, year, measure)
     :merger(merger) =>
       merger.predecessors.keys().sum(each => cents_of(holdings, each, year, measure))
-    :partial_sale(_) if @leaves_alone(year) => 0
+    :partial_sale(_) if @stops_short_of(year) => 0
     :partial_sale(sale) => cents_of(holdings, sale.predecessor, year, measure)
   }
 }
@@ -103,30 +114,34 @@ spec fn Terms.follows_rule(
   }
 }
 
-// Takes these entities' experience out of `holdings`, up to `last_year` if there is one, and
-// returns it.
-fn withdraw(edit holdings: Holdings, entities: Set<EntityId>, last_year: Year?) -> Holdings {
+// Takes what the predecessors give up out of `holdings`, and returns it.
+fn Terms.take_from_predecessors(self, edit holdings: Holdings) -> Holdings {
   claim every year: Year, measure: Measure {
-    spec whole = entities.keys().sum(each => cents_of(old holdings, each, year, measure))
-    total_cents(result, year, measure) == (if is_after(year, last_year) { 0 } else { whole })
+    total_cents(result, year, measure) == @cents_of_predecessors(old holdings, year, measure)
       and total_cents(holdings, year, measure) + total_cents(result, year, measure)
         == total_cents(old holdings, year, measure)
   }
 
   claim every entity: EntityId {
-    if entities.has(entity) {
-      keeps_only_later_years(old holdings, holdings, entity, last_year)
+    if @is_predecessor(entity) {
+      @has_given_up(old holdings, holdings, entity)
     } else {
       identical(holdings.get(entity), (old holdings).get(entity))
     }
   }
 
+  // A predecessor isn't left with so much as a year of zeros, unless a sale has a last year.
+  claim every entity: EntityId {
+    if @is_predecessor(entity) and holdings.has(entity) { @last_year() is not none }
+  }
+
   var taken = Holdings()
-  ids = entities.keys()
+  ids = @predecessors().keys()
   for done, id in ids {
     invariant every entity: EntityId {
       if ids[..done].has(entity) {
-        keeps_only_later_years(old holdings, holdings, entity, last_year)
+        @has_given_up(old holdings, holdings, entity)
+          and (not holdings.has(entity) or @last_year() is not none)
       } else {
         not taken.has(entity) and identical(holdings.get(entity), (old holdings).get(entity))
       }
@@ -134,35 +149,26 @@ fn withdraw(edit holdings: Holdings, entities: Set<EntityId>, last_year: Year?) 
 
     invariant every year: Year, measure: Measure {
       spec whole = ids[..done].sum(each => cents_of(old holdings, each, year, measure))
-      total_cents(taken, year, measure) == (if is_after(year, last_year) { 0 } else { whole })
+      total_cents(taken, year, measure) == (if @stops_short_of(year) { 0 } else { whole })
         and total_cents(holdings, year, measure) + total_cents(taken, year, measure)
           == total_cents(old holdings, year, measure)
     }
 
     var held = holdings.swap_remove(id) else continue
-    if last_year is some(last) { holdings[id] = experience.remove_after(edit held, last) }
+    if @last_year() is some(last) { holdings[id] = experience.remove_after(edit held, last) }
     taken[id] = held
   }
 
   taken
 }
 
-spec fn keeps_only_later_years(
-  was: Holdings,
-  now: Holdings,
-  entity: EntityId,
-  last_year: Year?,
-) -> Bool {
-  if last_year is none { return not now.has(entity) }
+spec fn Terms.has_given_up(self, was: Holdings, now: Holdings, entity: EntityId) -> Bool {
   every year: Year, measure: Measure {
-    cents_of(now, entity, year, measure)
-      == if is_after(year, last_year) { cents_of(was, entity, year, measure) } else { 0 }
+    cents_of(now, entity, year, measure) == @cents_kept(was, entity, year, measure)
   }
 }
 
-spec fn is_after(year: Year, last_year: Year?) -> Bool { last_year is some(last) and year > last }
-
-fn deposit(edit holdings: Holdings, more: Holdings) {
+fn give(edit holdings: Holdings, more: Holdings) {
   claim every year: Year, measure: Measure, entity: EntityId {
     cents_of(holdings, entity, year, measure)
       == cents_of(old holdings, entity, year, measure) + cents_of(more, entity, year, measure)

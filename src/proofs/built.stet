@@ -137,7 +137,7 @@ proof fn entry_is_left_alone(
   measure: Measure,
 ) {
   require is_current(entities, ledger, id, change), change.terms.is_party(party)
-  require change.terms.leaves_alone(year)
+  require change.terms.stops_short_of(year)
   claim is_left_alone(entities, ledger, (party, change.date, id), year, measure)
 
   prove every transfer: Transfer {

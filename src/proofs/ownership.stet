@@ -1,4 +1,4 @@
-// Terms that are equal have the same rules, and those move nothing that a sale leaves alone.
+// Terms that are equal have the same rules, and those move nothing after a sale's last year.
 part of ownership
 
 // It doesn't matter in which order a merger's predecessors or a sale's shares are written.
@@ -70,7 +70,7 @@ pub proof fn nothing_moves(
   year: Year,
   measure: Measure,
 ) {
-  require terms.is_obeyed(before, after, inherited), terms.leaves_alone(year)
+  require terms.is_obeyed(before, after, inherited), terms.stops_short_of(year)
   claim cents_of(inherited, entity, year, measure) == 0
   claim cents_of(after, entity, year, measure) == cents_of(before, entity, year, measure)
 }
