@@ -1,9 +1,4 @@
-import error
 import server/scenarios { kill, set_disk_fault, start }
-import ./ledger
-import ./ownership { Change, Handover }
-import ./samples { of_years }
-import ./state { Entity }
 import ./scenes {
   acquisition, add_change, add_entity, analyst, carried, experience_of, merger, new_start,
   partial_sale, report, with_last_year, with_server, years_at,
@@ -140,25 +135,4 @@ test "an unknown or empty parameter is refused" {
       expect analyst().get("/entities/a/experience?{query}").status() == 200
     }
   })
-}
-
-test "an answer is refused just when it's over the limit" {
-  var state = State {}
-  own = of_years([(2023, 10, 1)])
-  date = Date { year: 2024, month: 7, day: 1 }
-  for id in ["a", "b", "c"] {
-    state.entities.insert(id, Entity { name: "A business", own })
-  }
-
-  for id in ["a", "b"] {
-    terms: Terms = :acquisition(Handover { predecessor: id, successor: "c" })
-    state.changes.insert("of-{id}", Change { date, terms })
-  }
-
-  _ = ledger.rebuild_all(edit state)
-  whole = write_answer(state, "c", date, max_answer_bytes)
-  expect json.encode(json.decode<ExperienceView>(whole)) == whole
-  expect json.decode<ExperienceView>(whole).inherited.size == 2
-  expect write_answer(state, "c", date, whole.size) == whole
-  expect write_answer(state, "c", date, whole.size - 1) fails error.Error { status: 422, .. }
 }

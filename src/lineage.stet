@@ -8,12 +8,13 @@ import ./experience { Amount, Dollars, Experience, Figures, Measure, Year, YearV
 import ./history { History }
 import ./ownership { EntityId }
 import ./pool { Lot, Pool }
-import ./queries
+import ./queries { Question }
 import ./spread
 import ./state { ChangeId, State }
 import ./trails { StepNumber, Trail, Trails }
 
-pub data Question { entity: EntityId, as_of: Date, first_year: Year, last_year: Year }
+// The years that a rating is for, including both of these.
+pub data Period { first_year: Year, last_year: Year }
 
 pub data Sources is Json { entity: Text, as_of: Date, sources: List<Item>, total: Figures }
 
@@ -38,9 +39,9 @@ pub data Item is Json {
   total: Figures,
 }
 
-pub fn sources(state: State, question: Question) -> Sources {
-  Question { entity, as_of, .. } = question
-  whole = question.listed(carried.on_date(state, entity, as_of))
+pub fn sources(state: State, question: Question, period: Period) -> Sources {
+  Question { entity, as_of } = question
+  whole = period.listed(carried.on_date(state, entity, as_of), as_of)
   past = if whole.keys().min() is some(first_year) {
     history.behind(state, entity, as_of, first_year)
   } else {
@@ -62,9 +63,10 @@ pub fn sources(state: State, question: Question) -> Sources {
   Sources { entity, as_of, sources: items, total: total_of(whole) }
 }
 
-pub fn holders(state: State, question: Question) -> Holders {
-  Question { entity, as_of, .. } = question
-  whole = question.listed(state.entities.get(entity)?.own else panic("the entity is registered"))
+pub fn holders(state: State, question: Question, period: Period) -> Holders {
+  Question { entity, as_of } = question
+  own = state.entities.get(entity)?.own else panic("the entity is registered")
+  whole = period.listed(own, as_of)
   past = if whole.keys().min() is some(first_year) {
     history.ahead(state, entity, as_of, first_year)
   } else {
@@ -92,9 +94,9 @@ pub fn holders(state: State, question: Question) -> Holders {
 }
 
 // The years that are in the rating period, have begun, and aren't all zeros.
-fn Question.listed(self, years: Experience) -> Experience {
+fn Period.listed(self, years: Experience, as_of: Date) -> Experience {
   years.filter((year, figures) => {
-    @first_year <= year <= min(@last_year, @as_of.year) and figures != experience.zeros
+    @first_year <= year <= min(@last_year, as_of.year) and figures != experience.zeros
   })
 }
 

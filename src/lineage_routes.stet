@@ -1,21 +1,18 @@
 // The routes that say whose history an entity carries, and where its own went.
 import error
-import json { Json }
-import tasks
+import json
 import time { Date }
 import server/http { Request, Response, SignedIn }
 import server/verbs { Verbs }
 import ./experience { Year }
-import ./lineage { Question }
+import ./lineage { Period }
 import ./ownership { EntityId }
 import ./queries
-import ./state { State }
 
-// A query is refused past these. README.md gives them.
-const limits = tasks.Limits { cpu: :total(5s), memory: 256 << 20 }
+const limits = queries.Limits { cpu: 5s, memory: 256 << 20 }
 
 pub fn add_routes(edit router: http.Router<Text>) {
-  router.with(http.Options { cpu: 10s, memory: 1 << 30 }, group => {
+  router.with(limits.for_route(), group => {
     group.read("GET /entities/:id/sources", show_sources)
     group.read("GET /entities/:id/holders", show_holders)
   })
@@ -23,28 +20,26 @@ pub fn add_routes(edit router: http.Router<Text>) {
 
 data RatingQuery is http.Query { as_of: Date?, first_year: Year = 1900, last_year: Year = 2199 }
 
-fn read_question(request: Request, entity: EntityId, query: RatingQuery) -> Question {
-  queries.check_parameters(request, ["as_of", "first_year", "last_year"])
-  RatingQuery { as_of, first_year, last_year } = query
-  if first_year > last_year {
+fn RatingQuery.period(self) -> Period {
+  if @first_year > @last_year {
     fail error.bad_request("first_year can't be after last_year")
   }
 
-  Question { entity, as_of: as_of else time.date(Clock.now()), first_year, last_year }
+  Period { first_year: @first_year, last_year: @last_year }
 }
 
 fn show_sources(_: SignedIn<Text>, request: Request, id: EntityId, query: RatingQuery) -> Response {
-  answer(request, read_question(request, id, query), lineage.sources)
+  question = queries.read_question<RatingQuery>(request, id, query.as_of)
+  period = query.period()
+  queries.answer(request, question, limits, state => {
+    json.encode(lineage.sources(state, question, period))
+  })
 }
 
 fn show_holders(_: SignedIn<Text>, request: Request, id: EntityId, query: RatingQuery) -> Response {
-  answer(request, read_question(request, id, query), lineage.holders)
-}
-
-fn answer<T: Json>(
-  request: Request,
-  question: Question,
-  work_out: pure fn(State, Question) -> T fails error.Error,
-) -> Response {
-  queries.answer(request, question.entity, limits, state => json.encode(work_out(state, question)))
+  question = queries.read_question<RatingQuery>(request, id, query.as_of)
+  period = query.period()
+  queries.answer(request, question, limits, state => {
+    json.encode(lineage.holders(state, question, period))
+  })
 }
