@@ -1,58 +1,25 @@
 #!/usr/bin/env python3
 """Asks the built server for sources and holders, at the sizes that it has to answer and beyond."""
-import http.client
-import json
-import os
-import subprocess
-import threading
-from concurrent.futures import ThreadPoolExecutor
 from datetime import date, timedelta
 from decimal import Decimal
 
-TOKEN = "a-token-for-this-script"
+from harness import add_entities, call, query, running_server
+
 DATE = "2025-01-01"
 YEARS = range(2015, 2025)
-PAYROLL, LOSSES = Decimal("99999999999.99"), Decimal("1234.57")
-local = threading.local()
+FIGURES = {"payroll": Decimal("99999999999.99"), "losses": Decimal("1234.57")}
 
 
-def send(method, path, body=None):
-    if not hasattr(local, "connection"):
-        port = int(os.environ["PORT"])
-        local.connection = http.client.HTTPConnection("127.0.0.1", port, timeout=60)
-    text = None if body is None else json.dumps(body, separators=(",", ":"), default=float)
-    headers = {"authorization": f"Bearer {TOKEN}", "content-type": "application/json"}
-    local.connection.request(method, path, text, headers)
-    reply = local.connection.getresponse()
-    return reply.status, json.loads(reply.read(), parse_float=Decimal)
+def record(rule, day=DATE, **terms):
+    return call("POST", "/changes", {"date": day, "rule": rule, **terms})["id"]
 
 
-def call(method, path, body=None):
-    status, answer = send(method, path, body)
-    assert status < 300, f"{method} {path} got {status}: {answer}"
-    return answer
-
-
-def add_entities(ids, years=YEARS):
-    def add(entity):
-        call("PUT", f"/entities/{entity}", {"name": "A business"})
-        for year in years:
-            call("PUT", f"/entities/{entity}/years/{year}", {"payroll": PAYROLL, "losses": LOSSES})
-
-    with ThreadPoolExecutor(16) as pool:
-        list(pool.map(add, ids))
-
-
-def record(rule, date=DATE, **terms):
-    return call("POST", "/changes", {"date": date, "rule": rule, **terms})["id"]
-
-
-def ask(entity, route, date=DATE):
+def ask(entity, route, as_of=DATE):
     """Returns the answer's items by id, once it's seen that they add up to the entity's years."""
     path = f"/entities/{entity}"
-    answer = call("GET", f"{path}/{route}?as_of={date}")
+    answer = call("GET", f"{path}/{route}?as_of={as_of}")
     if route == "sources":
-        whole = call("GET", f"{path}/experience?as_of={date}")["carried"]
+        whole = call("GET", f"{path}/experience?as_of={as_of}")["carried"]
     else:
         whole = call("GET", path)["own"]
     rows = [row for item in answer[route] for row in item["years"]]
@@ -68,14 +35,13 @@ def check_agreement(source, holder):
     assert {**from_source, "entity": holder} == with_holder
 
 
-def check_refused(entity, route, date):
-    status, answer = send("GET", f"/entities/{entity}/{route}?as_of={date}")
-    assert (status, answer.get("error")) == (422, "query_too_large"), f"{route} got {status}"
+def check_refused(entity, route, as_of):
+    assert query(entity, route, as_of) is None, f"{entity}'s {route} weren't refused"
 
 
 def buy_2000_businesses():
     sellers = [f"seller-{n:04}" for n in range(2000)]
-    add_entities(sellers + ["buyer", "partner"])
+    add_entities(sellers + ["buyer", "partner"], YEARS, FIGURES)
     ids = [record("acquisition", predecessor=seller, successor="buyer") for seller in sellers]
     sale = record("partial_sale", predecessor="buyer", shares={"buyer": 66.67, "partner": 33.33})
     sources = ask("buyer", "sources")
@@ -86,7 +52,7 @@ def buy_2000_businesses():
 
 def split_2000_ways():
     parts = [f"part-{n:04}" for n in range(2000)]
-    add_entities(parts + ["whole"])
+    add_entities(parts + ["whole"], YEARS, FIGURES)
     sale = record("partial_sale", predecessor="whole", shares={part: 0.05 for part in parts})
     holders = ask("whole", "holders")
     assert list(holders) == parts and all(item["through"] == [sale] for item in holders.values())
@@ -97,7 +63,7 @@ def split_2000_ways():
 def resell_200_times():
     """Each seller keeps a little, so that every sale has to draw from all the earlier owners."""
     owners = [f"owner-{n:03}" for n in range(201)]
-    add_entities(owners)
+    add_entities(owners, YEARS, FIGURES)
     ids = [
         record("partial_sale", predecessor=seller, shares={seller: 1.01, buyer: 98.99})
         for seller, buyer in zip(owners, owners[1:])
@@ -126,10 +92,10 @@ def split_the_buyer_too(parts):
     terms = {name: value for name, value in call("GET", path).items() if name != "id"}
     shares = {party: 0.05 for party in ["buyer"] + parts[1:]}
     call("PUT", path, {**terms, "shares": shares, "last_year": 2019})
-    query = f"as_of={later}&first_year=2020"
-    sources = call("GET", f"/entities/{parts[-1]}/sources?{query}")["sources"]
+    period = f"as_of={later}&first_year=2020"
+    sources = call("GET", f"/entities/{parts[-1]}/sources?{period}")["sources"]
     assert [item["entity"] for item in sources] == [parts[-1], "whole"]
-    holders = call("GET", f"/entities/seller-0000/holders?{query}")["holders"]
+    holders = call("GET", f"/entities/seller-0000/holders?{period}")["holders"]
     assert [item["entity"] for item in holders] == ["buyer", "partner"]
 
 
@@ -137,23 +103,15 @@ def sell_slices_over_and_over():
     """This needs little memory, but its 800 million draws take too long."""
     days = [str(date(2026, 1, 1) + timedelta(n)) for n in range(200)]
     investors = [f"investor-{n}" for n in range(100)]
-    add_entities(investors, years=())
+    add_entities(investors)
     shares = {"partner": 99, **{investor: 0.01 for investor in investors}}
     for day in days:
         record("partial_sale", day, predecessor="partner", shares=shares)
     check_refused("partner", "sources", days[-1])
 
 
-settings = dict(os.environ, ANALYST_TOKENS=f"ann:{TOKEN}")
-with open("server.log", "w") as log:
-    server = subprocess.Popen(
-        [os.environ["PROGRAM"]], env=settings, stdout=subprocess.PIPE, stderr=log
-    )
-try:
-    assert server.stdout.readline().startswith(b"ready"), "the server didn't start"
+with running_server():
     buy_2000_businesses()
     resell_200_times()
     split_the_buyer_too(split_2000_ways())
     sell_slices_over_and_over()
-finally:
-    server.kill()
