@@ -29,7 +29,8 @@ pub fn write(state: State, question: Question, max_bytes: Int = max_answer_bytes
   out.add_name("inherited")
   out.open_list()
   for row in state.ledger.all().under(entity).through((entity, as_of)) {
-    item = inheritance(state, row.key(), row.value()) else continue
+    // `row.value()` would copy each entry, which slows a large answer.
+    item = row.read(entry => inheritance(state, row.key(), entry)) else continue
     out.add_value(item, json.encode_to<Inheritance>)
     if out.text.size > max_bytes { fail queries.too_large() }
   }
