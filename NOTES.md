@@ -28,8 +28,3 @@
 - If a sale repeats several that an older release saved, `duplicate_change` names the one that was recorded first.
 - An `ETag` depends only on the change as it's shown, including its id and the order of its shares. So an old one matches again if the change is corrected back to what it was.
 - Routes other than the three queries ignore an unknown or empty parameter. A list starts from its first page if `from` isn't one of its cursors.
-- A write with `If-Match` gets any 400 or 404 before 412, and any 409 after it. So one for a change that a colleague has withdrawn gets 404.
-- A write and its rebuild are one transaction, so a correction that's past the limits in README.md is refused with 413 or 422. After 20 to 25 sales among the same 5,000 owners, the first can't be corrected until later ones are withdrawn.
-- The three sizes that sources and holders must answer for are separate histories. Where they multiply past the limit, as when a buyer of 2,000 businesses is split 2,000 ways, a query gets 422.
-- Rebuilds are recorded only in the log, which can lose lines.
-- Everyone who has a token may read and change everything.
